@@ -1,0 +1,51 @@
+// A finished call, and what to believe when the stream reports one twice.
+
+// Ids become the names of files and parts of addresses, so they keep to what's safe in both.
+fn is_name(text: Str) -> Bool {
+  1 <= text.size <= 128
+    and (text[0].is_letter() or text[0].is_digit())
+    and text.bytes.all(byte => byte.is_letter() or byte.is_digit() or byte is '.' | '_' | '-' | '@')
+}
+
+pub type Name = Text
+  where is_name(it), "must be 1 to 128 of A-Z a-z 0-9 . _ - @, and begin with a letter or a digit"
+
+pub type CallId = Name
+pub type CallType = Text where not it.is_blank(), "can't be blank"
+
+// People and languages have one spelling, so that "Mona" can't be given a call of "mona".
+pub type Code = Text where it == it.lower_ascii()
+pub type StaffId = Code
+pub type Language = Code
+
+pub fn to_code(name: Name) -> Code { name.lower_ascii() }
+
+pub data Call {
+  id: CallId,
+  ended: Moment,
+  agent: StaffId,
+  call_type: CallType,
+  language: Language,
+  others: List<StaffId>,  // The other staff who took part, in order and without repeats.
+}
+
+pub fn Call.involves(self, person: Str) -> Bool { @agent == person or @others.has(person) }
+
+// Returns these people, apart from the agent, in the form that `Call.others` has.
+pub fn others_among(people: [StaffId], agent: Str) -> List<StaffId> {
+  var others = people.filter(person => person != agent).sorted()
+  others.dedup()
+  others
+}
+
+// Combines two reports of one call, with the same result in either order. The one that ended last
+// gives the details, as the last leg of a transfer would, and everyone named in either took part.
+pub fn Call.merged_with(self, other: Call) -> Call {
+  is_later = (@ended, @agent[..], @call_type[..], @language[..])
+    >= (other.ended, other.agent[..], other.call_type[..], other.language[..])
+  latest = if is_later { self } else { other }
+  var people: List<StaffId> = [@agent, other.agent]
+  people.extend(@others)
+  people.extend(other.others)
+  Call { ..latest, others: others_among(people, latest.agent) }
+}

@@ -1,0 +1,34 @@
+// Values that several modules' tests use.
+import time
+import ./calls { Call, CallId }
+
+pub fn at(text: Str) -> Moment { time.parse(text) else panic("not a timestamp") }
+
+// A call on Monday in the week of 3 January 2027.
+pub fn call(id: CallId) -> Call {
+  Call {
+    id,
+    ended: at("2027-01-04T10:00:00+02:00"),
+    agent: "amr",
+    call_type: "billing",
+    language: "ar",
+    others: [],
+  }
+}
+
+// Generated calls use few values, so that they often share an id, an agent or a week.
+pub type Few = Int where 0 <= it <= 2
+pub type Several = Int where 0 <= it <= 11
+pub data CallSketch { number: Several, day: Several, agent: Few, kind: Few, helper: Few? }
+
+pub fn CallSketch.call(self) -> Call {
+  agent = "staff{@agent}"
+  Call {
+    id: "c{@number}",
+    ended: at("2027-01-04T10:00:00+02:00") + 24h * @day,
+    agent,
+    call_type: if @kind == 0 { "sales" } else { "billing" },
+    language: if @kind == 1 { "en" } else { "ar" },
+    others: if @helper is some(n) { calls.others_among(["staff{n}"], agent) } else { [] },
+  }
+}
