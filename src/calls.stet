@@ -29,7 +29,7 @@ pub data Call {
   others: List<StaffId>,  // The other staff who took part, in order and without repeats.
 }
 
-pub fn Call.involves(self, person: Str) -> Bool { @agent == person or @others.has(person) }
+pub fn Call.involves(self, person: StaffId) -> Bool { @agent == person or @others.has(person) }
 
 // Returns these people, apart from the agent, in the form that `Call.others` has.
 pub fn others_among(people: [StaffId], agent: Str) -> List<StaffId> {

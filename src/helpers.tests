@@ -1,6 +1,7 @@
 // Values that several modules' tests use.
 import time
 import ./calls { Call, CallId }
+import ./cases { Reviewer }
 
 pub fn at(text: Str) -> Moment { time.parse(text) else panic("not a timestamp") }
 
@@ -15,6 +16,9 @@ pub fn call(id: CallId) -> Call {
     others: [],
   }
 }
+
+pub const hana = Reviewer { id: "hana", languages: ["ar", "en"] }
+pub const omar = Reviewer { id: "omar", languages: ["ar"] }
 
 // Generated calls use few values, so that they often share an id, an agent or a week.
 pub type Few = Int where 0 <= it <= 2

@@ -1,0 +1,92 @@
+// The review of one call, and who may carry it out.
+import ./calls { Call, Language, StaffId }
+
+pub data Reviewer { id: StaffId, languages: List<Language> }
+
+pub fn Reviewer.may_review(self, call: Call) -> Bool {
+  @languages.has(call.language) and not call.involves(@id)
+}
+
+pub type Score = Int where 0 <= it <= 100
+pub type Stage = fetched | assigned(Reviewer) | scored(Reviewer, Score) | unavailable
+
+pub fn Stage.reviewer(self) -> read Reviewer? {
+  match self {
+    :assigned(reviewer) | :scored(reviewer, _) => reviewer
+    :fetched | :unavailable => none
+  }
+}
+
+// A case is opened once the archive has given the call's recording, or said that it has none.
+pub type Case { pub readonly call: Call, pub readonly stage: Stage }
+  // Nobody reviews a call that they took part in, or one in a language that they don't speak.
+  claim if @stage is :assigned(reviewer) | :scored(reviewer, _) {
+    reviewer.id != @call.agent
+      and not @call.others.has(reviewer.id)
+      and reviewer.languages.has(@call.language)
+  }
+
+pub fn Case.fetched(call: Call) -> Case { Case { call, stage: :fetched } }
+pub fn Case.unavailable(call: Call) -> Case { Case { call, stage: :unavailable } }
+
+// How many reviews someone has waiting, and how many they've been given in all.
+pub data Load { waiting: Int = 0, total: Int = 0 }
+
+// Gives a fetched call to the least busy of those who may review it.
+pub fn Case.assign(edit self, roster: [Reviewer], loads: Map<StaffId, Load>) {
+  // A call is left waiting only if nobody on the roster may review it.
+  claim if @stage is :fetched {
+    every reviewer in roster {
+      reviewer.id == @call.agent
+        or @call.others.has(reviewer.id)
+        or not reviewer.languages.has(@call.language)
+    }
+  }
+
+  if @stage is not :fetched { return }
+  candidates = roster.filter(reviewer => reviewer.may_review(@call))
+  chosen = candidates.min_by(reviewer => {
+    load = loads.get(reviewer.id) else Load {}
+    (load.waiting, load.total, reviewer.id[..])
+  })
+
+  if chosen is some(reviewer) { @stage = :assigned(reviewer) }
+}
+
+// Takes up what's now known of the call and the roster. A score stands after its reviewer has left,
+// but not if it was for another agent, or from someone who shouldn't have given it.
+pub fn Case.refresh(edit self, call: Call, roster: [Reviewer]) {
+  claim @call == call
+
+  still_stands = match @stage {
+    :assigned(reviewer) => reviewer.may_review(call)
+      and roster.any(listed => listed.id == reviewer.id and listed.may_review(call))
+    :scored(reviewer, _) => reviewer.may_review(call) and call.agent == @call.agent
+    :fetched | :unavailable => true
+  }
+
+  if not still_stands { @stage = :fetched }
+  if @call != call { @call = call }
+}
+
+pub table ScoreRefusal | message: Str {
+  not_assigned         | "that review isn't assigned to this reviewer"
+  already_scored       | "that review already has another score"
+}
+
+// Sending the same score again is harmless, so that a batch can be replayed after a crash.
+pub fn Case.take_score(edit self, from: StaffId, score: Score) {
+  claim if succeeds {
+    @stage is :scored(reviewer, given) and reviewer.id == from and given == score
+  }
+
+  claim if fails or old @stage is :scored(_, _) { @stage == old @stage }
+
+  match @stage {
+    :assigned(reviewer) if reviewer.id == from => @stage = :scored(reviewer, score)
+    :scored(reviewer, given) if reviewer.id == from => {
+      if given != score { fail ScoreRefusal.already_scored }
+    }
+    else => fail ScoreRefusal.not_assigned
+  }
+}
