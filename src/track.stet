@@ -1,0 +1,76 @@
+// A line of review work. The random sample has one and the complaints have another.
+import ./calls { Call, CallId, StaffId }
+import ./cases { Case, Load, Reviewer, Score, ScoreRefusal }
+import ./register { Register }
+
+// A case is kept when a late call pushes it out of the sample, since it may come back.
+pub type Track { pub readonly cases: Map<CallId, Case> = Map() }
+
+pub fn Track.new() -> Track { Track {} }
+
+// Where a chosen call stands. A `missed` call was fetched, but expired without a score.
+pub type Status = not_fetched | needs_reviewer | in_review | scored | missed | unavailable
+
+pub fn Track.status(self, id: CallId, has_expired: Bool) -> Status {
+  case = @cases.get(id) else return if has_expired { :unavailable } else { :not_fetched }
+  match case.stage {
+    :fetched => if has_expired { :missed } else { :needs_reviewer }
+    :assigned(_) => if has_expired { :missed } else { :in_review }
+    :scored(_, _) => :scored
+    :unavailable => :unavailable
+  }
+}
+
+pub fn Track.reviewer(self, id: CallId) -> read Reviewer? { (try @cases.get(id)).stage.reviewer() }
+
+pub fn Track.score(self, id: CallId) -> Score? {
+  if (try @cases.get(id)).stage is :scored(_, score) { score } else { none }
+}
+
+pub fn Track.take_score(edit self, id: CallId, from: StaffId, score: Score) {
+  edit case = @cases.get(id) else fail ScoreRefusal.not_assigned
+  case.take_score(from, score)
+}
+
+// Notes that the archive doesn't have the recording, which no longer matters once it's scored.
+pub fn Track.mark_unavailable(edit self, call: Call) {
+  if @score(call.id) is none { @cases[call.id] = Case.unavailable(call) }
+}
+
+// Drops the cases of forgotten calls, and brings the rest up to date.
+pub fn Track.refresh(edit self, known: Register, roster: [Reviewer]) {
+  @cases.retain((id, _) => known.calls.has(id))
+  for id in @cases.keys() { @cases[id].refresh(known.call(id), roster) }
+}
+
+// Finds reviewers for the open calls whose recordings are on disk. `open` is all the calls that
+// are due for review and have yet to be scored.
+pub fn Track.assign(edit self, open: [Call], on_disk: Set<CallId>, roster: [Reviewer]) {
+  var loads = @loads(open)
+  for call in open {
+    if not on_disk.has(call.id) { continue }
+    edit case = @cases.get_or_insert_by(call.id, () => Case.fetched(call))
+    if case.stage is not :fetched { continue }
+    case.assign(roster, loads)
+    if case.stage is :assigned(reviewer) {
+      edit load = loads.get_or_insert(reviewer.id, Load {})
+      load.waiting += 1
+      load.total += 1
+    }
+  }
+}
+
+fn Track.loads(self, open: [Call]) -> Map<StaffId, Load> {
+  var loads = Map<StaffId, Load>()
+  for _, case in @cases {
+    if case.stage.reviewer() is some(reviewer) {
+      loads.get_or_insert(reviewer.id, Load {}).total += 1
+    }
+  }
+
+  for call in open {
+    if @reviewer(call.id) is some(reviewer) { loads[reviewer.id].waiting += 1 }
+  }
+
+  loads
+}
