@@ -2,6 +2,7 @@
 import time
 import ./calls { Call, CallId }
 import ./cases { Reviewer }
+import ./config { Config }
 
 pub fn at(text: Str) -> Moment { time.parse(text) else panic("not a timestamp") }
 
@@ -16,6 +17,12 @@ pub fn call(id: CallId) -> Call {
     others: [],
   }
 }
+
+pub const tuesday = at("2027-01-05T12:00:00+02:00")
+pub const next_monday = at("2027-01-11T12:00:00+02:00")
+
+// This seed puts calls in the order c8 c3 c5 c7 c1 c6 c2 c9 c4.
+pub const terms = Config { seed: "nile", retention_days: 30, calls_per_type: 2, min_reviews: 2 }
 
 pub const hana = Reviewer { id: "hana", languages: ["ar", "en"] }
 pub const omar = Reviewer { id: "omar", languages: ["ar"] }

@@ -11,6 +11,8 @@ pub fn Track.new() -> Track { Track {} }
 // Where a chosen call stands. A `missed` call was fetched, but expired without a score.
 pub type Status = not_fetched | needs_reviewer | in_review | scored | missed | unavailable
 
+pub fn Status.is_open(self) -> Bool { self is :not_fetched | :needs_reviewer | :in_review }
+
 pub fn Track.status(self, id: CallId, has_expired: Bool) -> Status {
   case = @cases.get(id) else return if has_expired { :unavailable } else { :not_fetched }
   match case.stage {

@@ -13,9 +13,11 @@ pub fn week_of(moment: Moment) -> Week {
   date.plus_days(-(date.weekday() % 7)) else panic("no call is from the year 0")
 }
 
+pub fn start_of(week: Week) -> Moment { cairo.start_of_day(week) }
+
 // Returns the first moment of the week after this one.
 pub fn end_of(week: Week) -> Moment {
-  cairo.start_of_day(week.plus_days(7) else panic("no call is from the end of the year 9999"))
+  start_of(week.plus_days(7) else panic("no call is from the end of the year 9999"))
 }
 
 pub fn local_text(moment: Moment) -> Text { cairo.format("%Y-%m-%d %H:%M", moment) }

@@ -1,0 +1,101 @@
+// The random sample and its reviews. Nothing here knows of complaints.
+import ./calls { Call, CallId, StaffId }
+import ./cases { Reviewer, Score }
+import ./config { Config }
+import ./pool { Drawn }
+import ./register { Register, Stratum }
+import ./scores { Evidence }
+import ./track { Status, Track }
+import ./weeks { Week }
+
+// The weeks before `open_from` are closed: all their recordings have expired, so their scores are
+// final. It's saved, so that a week stays closed if the clock or the retention changes.
+pub type Sample {
+  pub readonly config: Config,
+  pub readonly known: Register,
+  pub readonly reviews: Track = Track.new(),
+  pub readonly open_from: Moment,
+}
+
+pub fn Sample.new(terms: Config, now: Moment) -> Sample {
+  Sample { config: terms, known: Register.new(terms.seed), open_from: terms.open_from(now) }
+}
+
+pub table CallRefusal | message: Str {
+  week_closed         | "that call's week is closed"
+  in_the_future       | "that call ends more than a day from now"
+}
+
+// Returns false if the report said nothing new.
+pub fn Sample.add_call(edit self, report: Call, now: Moment) -> Bool {
+  if report.ended > now + 24h { fail CallRefusal.in_the_future }
+  if @known.merged(report).ended < @open_from { fail CallRefusal.week_closed }
+  @known.add(report)
+}
+
+pub fn Sample.take_score(edit self, id: CallId, from: StaffId, score: Score) {
+  @reviews.take_score(id, from, score)
+}
+
+pub fn Sample.mark_unavailable(edit self, id: CallId) {
+  if @known.calls.get(id) is some(call) { @reviews.mark_unavailable(call) }
+}
+
+pub fn Sample.status(self, id: CallId, now: Moment) -> Status {
+  @reviews.status(id, @config.has_expired(@known.call(id), now))
+}
+
+pub data Selection { stratum: Stratum, calls: Size, drawn: Drawn }
+
+// Returns what's drawn from each of a week's pools, by agent and then by call type. It's worked out
+// afresh each time, so it can't depend on what was drawn before.
+pub fn Sample.selections(self, week: Week, now: Moment) -> List<Selection> {
+  var found = List<Selection>()
+  for stratum, members in @known.pools {
+    if stratum.week != week { continue }
+    drawn = members.draw(@config.calls_per_type, entry => @status(entry.call, now) is :unavailable)
+    found.push(Selection { stratum, calls: members.line.size, drawn })
+  }
+
+  found.sort_by(selection => (selection.stratum.agent[..], selection.stratum.call_type[..]))
+  found
+}
+
+// Returns the sampled calls that are due and have yet to be scored, the oldest first.
+pub fn Sample.open_calls(self, now: Moment) -> List<Call> {
+  var open = List<Call>()
+  for week in @known.weeks() {
+    for selection in @selections(week, now) {
+      for entry in selection.drawn.picked {
+        call = @known.call(entry.call)
+        if @status(call.id, now).is_open() and @config.is_sample_due(call, now) { open.push(call) }
+      }
+    }
+  }
+
+  open.sort_by(call => (call.ended, call.id[..]))
+  open
+}
+
+pub fn Sample.advance(edit self, now: Moment, roster: [Reviewer], on_disk: Set<CallId>) {
+  @reviews.refresh(@known, roster)
+  @reviews.assign(@open_calls(now), on_disk, roster)
+  @open_from = max(@open_from, @config.open_from(now))
+}
+
+// Only the calls that are picked count, and not one that was reviewed and then displaced.
+pub fn Sample.evidence(self, selection: Selection) -> Evidence {
+  Evidence {
+    call_type: selection.stratum.call_type,
+    calls: selection.calls,
+    scores: selection.drawn.picked.filter_map(entry => @reviews.score(entry.call)),
+  }
+}
+
+pub fn Sample.is_closed(self, week: Week) -> Bool { weeks.end_of(week) <= @open_from }
+
+pub fn Sample.forget(edit self, week: Week) {
+  require @is_closed(week)
+
+  @known.forget(week)
+}

@@ -1,0 +1,90 @@
+import ./helpers { at, call, hana, next_monday, terms, tuesday }
+
+const week = weeks.week_of(tuesday)
+
+fn sample_of(ids: [CallId], chosen: Config = terms) -> Sample {
+  var sample = Sample.new(chosen, tuesday)
+  for id in ids { _ = sample.add_call(call(id), tuesday) }
+  sample
+}
+
+fn Sample.picked(self, now: Moment) -> Text {
+  @selections(week, now)[0].drawn.picked.map(entry => entry.call).join(" ")
+}
+
+fn Sample.fetch_all(edit self, now: Moment) {
+  @advance(now, [hana], Set.of(@open_calls(now).map(open => open.id)))
+}
+
+test "calls wait for their week to settle, unless they'd expire too soon" {
+  sample = sample_of(["c1"])
+  expect sample.open_calls(at("2027-01-10T05:59:59+02:00")).is_empty()
+  expect sample.open_calls(at("2027-01-10T06:00:00+02:00")) == [call("c1")]
+
+  hurried = sample_of(["c1"], Config { ..terms, retention_days: 5, review_days: 3 })
+  expect hurried.open_calls(call("c1").ended + 47h).is_empty()
+  expect hurried.open_calls(call("c1").ended + 48h) == [call("c1")]
+}
+
+test "the archive is given an hour to receive a call, however urgent it is" {
+  sample = sample_of(["c1"], Config { ..terms, retention_days: 1 })
+  expect sample.open_calls(call("c1").ended + 59m).is_empty()
+  expect sample.open_calls(call("c1").ended + 1h) == [call("c1")]
+}
+
+test "an unavailable call is replaced by the next in line" {
+  var sample = sample_of(["c1", "c2", "c3", "c4", "c5"])
+  expect sample.picked(next_monday) == "c3 c5"
+  sample.mark_unavailable("c3")
+  expect sample.picked(next_monday) == "c5 c1"
+}
+
+test "a call that expires unfetched is replaced, but one that's ignored is not" {
+  var sample = sample_of(["c3", "c5"])
+  _ = sample.add_call(Call { ..call("c1"), ended: tuesday }, tuesday)
+  _ = sample.add_call(Call { ..call("c2"), ended: tuesday }, tuesday)
+  sample.advance(next_monday, [hana], Set.of([call("c3").id]))
+
+  expiry = terms.expiry(call("c3").ended)
+  expect sample.picked(expiry - 1ms) == "c3 c5" and sample.picked(expiry) == "c3 c1"
+  expect sample.status("c3", expiry) == :missed
+  expect sample.open_calls(expiry).map(open => open.id) == ["c1"]
+}
+
+test "a review stops counting when a late call displaces it, and counts again if it returns" {
+  var sample = sample_of(["c3", "c5"])
+  sample.fetch_all(next_monday)
+  sample.take_score("c3", "hana", 30)
+  sample.take_score("c5", "hana", 50)
+
+  _ = sample.add_call(call("c8"), next_monday)
+  expect sample.evidence(sample.selections(week, next_monday)[0])
+    == Evidence { call_type: "billing", calls: 3, scores: [30] }
+
+  sample.mark_unavailable("c8")
+  expect sample.evidence(sample.selections(week, next_monday)[0]).scores == [30, 50]
+}
+
+test "a week closes when its last recording expires, and stays closed" {
+  var sample = sample_of(["c1"])
+  closing = at("2027-02-09T00:00:00+02:00")
+  sample.fetch_all(closing - 1ms)
+  expect not sample.is_closed(week) and sample.add_call(call("c2"), closing - 1ms)
+
+  sample.fetch_all(closing)
+  sample.fetch_all(tuesday)
+  expect sample.is_closed(week)
+  expect sample.add_call(call("c3"), tuesday) fails :week_closed
+}
+
+test "a call from the distant past or the future is refused" {
+  var sample = sample_of([])
+  expect sample.add_call(
+    Call { ..call("c1"), ended: at("0000-01-01T00:00:00Z") },
+    tuesday,
+  ) fails :week_closed
+  expect sample.add_call(
+    Call { ..call("c1"), ended: at("9999-12-31T23:59:59Z") },
+    tuesday,
+  ) fails :in_the_future
+}
