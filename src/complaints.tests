@@ -1,0 +1,29 @@
+import ./helpers { call, hana, terms, tuesday }
+
+test "a complaint that comes before its call is reviewed once the call arrives" {
+  var complaints = Complaints.new(), known = Register.new("nile")
+  for reason in ["rude", "slow", "rude"] { complaints.file("c1", reason, tuesday) }
+  complaints.advance(known, terms, tuesday, [hana], Set())
+  expect complaints.open_calls(known, terms, tuesday).is_empty()
+
+  _ = known.add(call("c1"))
+  expect complaints.open_calls(known, terms, tuesday) == [call("c1")]
+  complaints.advance(known, terms, tuesday, [hana], Set.of([call("c1").id]))
+  complaints.take_score("c1", "hana", 20)
+  expect complaints.open_calls(known, terms, tuesday).is_empty()
+  expect complaints.filed["c1"].reasons == ["rude", "slow"]
+}
+
+test "a complaint is dropped with its call, or when the call can no longer be of use" {
+  var complaints = Complaints.new(), known = Register.new("nile")
+  _ = known.add(call("c1"))
+  complaints.file("c1", "rude", tuesday)
+  complaints.file("c2", "rude", tuesday)
+  complaints.advance(known, terms, tuesday, [hana], Set())
+
+  known.forget(known.weeks()[0])
+  complaints.advance(known, terms, terms.expiry(tuesday) - 1ms, [hana], Set())
+  expect complaints.filed.keys() == ["c2"]
+  complaints.advance(known, terms, terms.expiry(tuesday), [hana], Set())
+  expect complaints.filed.is_empty()
+}
