@@ -1,8 +1,9 @@
 // Values that several modules' tests use.
 import time
-import ./calls { Call, CallId }
-import ./cases { Reviewer }
+import ./calls { Call, CallId, Name }
+import ./cases { Reviewer, Score }
 import ./config { Config }
+import ./events { CallReport, ComplaintReport, Event, Purpose, ReviewReport }
 
 pub fn at(text: Str) -> Moment { time.parse(text) else panic("not a timestamp") }
 
@@ -42,4 +43,23 @@ pub fn CallSketch.call(self) -> Call {
     language: if @kind == 1 { "en" } else { "ar" },
     others: if @helper is some(n) { calls.others_among(["staff{n}"], agent) } else { [] },
   }
+}
+
+pub fn report_of(subject: Call) -> Event {
+  :call(CallReport {
+    id: subject.id,
+    ended: subject.ended,
+    agent: subject.agent,
+    call_type: subject.call_type,
+    language: subject.language,
+    others: subject.others.map(person => Name(person)),
+  })
+}
+
+pub fn complaint_about(id: CallId) -> Event {
+  :complaint(ComplaintReport { call: id, reason: "rude" })
+}
+
+pub fn review_of(purpose: Purpose, id: CallId, reviewer: Name, score: Score) -> Event {
+  :review(ReviewReport { purpose, call: id, reviewer, score })
 }

@@ -1,0 +1,81 @@
+// All of the worker's state, and every way in which it changes. It uses no files and no clock.
+import ./calls { Call, CallId }
+import ./cases { Reviewer }
+import ./complaints { Complaints }
+import ./events { Event, Purpose }
+import ./sample { Sample }
+import ./track { Track }
+import ./weeks { Week }
+
+pub type Desk { pub readonly sample: Sample, pub readonly complaints: Complaints }
+
+pub fn Desk.new(take sample: Sample, take complaints: Complaints = Complaints.new()) -> Desk {
+  Desk { sample, complaints }
+}
+
+// Returns the call that has to be saved, if the event added or corrected one.
+pub fn Desk.apply(edit self, event: Event, now: Moment) -> Call? {
+  // Neither a complaint nor its review touches the sample.
+  claim if event is :complaint(_) { identical(@sample, old @sample) }
+  claim if event is :review(review) and review.purpose is :complaint {
+    identical(@sample, old @sample)
+  }
+
+  match event {
+    :call(report) => if @sample.add_call(report.call(), now) {
+      return @sample.known.call(report.id)
+    }
+    :complaint(report) => @complaints.file(report.call, report.reason, now)
+    :review(report) => {
+      reviewer = calls.to_code(report.reviewer)
+      match report.purpose {
+        :sample => @sample.take_score(report.call, reviewer, report.score)
+        :complaint => @complaints.take_score(report.call, reviewer, report.score)
+      }
+    }
+  }
+
+  none
+}
+
+pub fn Desk.mark_unavailable(edit self, purpose: Purpose, id: CallId) {
+  claim if purpose is :complaint { identical(@sample, old @sample) }
+
+  match purpose {
+    :sample => @sample.mark_unavailable(id)
+    :complaint => @complaints.mark_unavailable(id, @sample.known)
+  }
+}
+
+// Assigns the reviews that have become possible. `on_disk` has the recordings for this purpose.
+pub fn Desk.advance(
+  edit self,
+  purpose: Purpose,
+  now: Moment,
+  roster: [Reviewer],
+  on_disk: Set<CallId>,
+) {
+  claim if purpose is :complaint { identical(@sample, old @sample) }
+
+  match purpose {
+    :sample => @sample.advance(now, roster, on_disk)
+    :complaint => @complaints.advance(@sample.known, @sample.config, now, roster, on_disk)
+  }
+}
+
+// Returns the calls whose recordings are needed now, in the order that they expire.
+pub fn Desk.open_calls(self, purpose: Purpose, now: Moment) -> List<Call> {
+  match purpose {
+    :sample => @sample.open_calls(now)
+    :complaint => @complaints.open_calls(@sample.known, @sample.config, now)
+  }
+}
+
+pub fn Desk.reviews(self, purpose: Purpose) -> read Track {
+  match purpose {
+    :sample => @sample.reviews
+    :complaint => @complaints.reviews
+  }
+}
+
+pub fn Desk.forget(edit self, week: Week) { @sample.forget(week) }
