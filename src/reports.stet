@@ -1,0 +1,173 @@
+// The sheets that people read: each reviewer's queue, and each week's results.
+import csv
+import ./calls { Call, CallId }
+import ./cases { Reviewer }
+import ./desk { Desk }
+import ./events { Purpose }
+import ./sample { Sample, Selection }
+import ./scores { Hundredths }
+import ./weeks { Week }
+
+pub data Sheet { name: Text, text: Text }
+
+type Row = List<Text>
+
+fn sheet(name: Str, header: Str, rows: [Row]) -> Sheet {
+  var writer = csv.Writer.for_people(',', line_ending: :lf)
+  writer.write_row(header.words().map(word => copy word))
+  for row in rows { writer.write_row(row) }
+
+  // Without a byte-order mark, Excel garbles Arabic.
+  Sheet { name: "{name}.csv", text: "\u{feff}{writer.take_text()}" }
+}
+
+fn decimal(score: Hundredths?) -> Text {
+  if score is some(units) { "{units / 100}.{(units % 100).zero_pad(2)}" } else { "" }
+}
+
+pub fn recording_name(id: CallId) -> Text { "{id}.wav" }
+
+// No reviewer's id begins with an underscore.
+const unassigned: Str = "_unassigned"
+
+// Returns a sheet for each reviewer, and one of the calls that none of them may review.
+pub fn queues(state: Desk, roster: [Reviewer], now: Moment) -> List<Sheet> {
+  var rows = Map<Text, List<Row>>()
+  rows[unassigned] = []
+  for reviewer in roster { rows[reviewer.id] = [] }
+  for purpose in [Purpose.complaint, Purpose.sample] {
+    reviews = state.reviews(purpose)
+    for call in state.open_calls(purpose, now) {
+      if not reviews.cases.has(call.id) { continue }
+      owner: Text = if reviews.reviewer(call.id) is some(reviewer) {
+        reviewer.id
+      } else {
+        unassigned
+      }
+
+      rows[owner].push(queue_row(state, purpose, call))
+    }
+  }
+
+  header = "purpose call agent call_type language review_by recording complaint"
+  rows.map((owner, theirs) => sheet(owner, header, theirs))
+}
+
+// A random review doesn't mention any complaint about its call, which could color the score.
+fn queue_row(state: Desk, purpose: Purpose, call: Call) -> Row {
+  [
+    purpose.name,
+    call.id,
+    call.agent,
+    call.call_type,
+    call.language,
+    weeks.local_text(state.sample.config.expiry(call.ended)),
+    "recordings/{purpose.name}/{recording_name(call.id)}",
+    if purpose is :complaint { reasons(state, call.id) } else { "" },
+  ]
+}
+
+fn reasons(state: Desk, id: CallId) -> Text {
+  state.complaints.filed[id].reasons.sorted().join("; ")
+}
+
+// A week's draw isn't shown until it's over, or an agent could tell that their next calls are
+// unlikely to be picked.
+pub fn for_week(state: Desk, week: Week, now: Moment) -> List<Sheet> {
+  var sheets: List<Sheet> = [complaints_sheet(state, week, now)]
+  if now >= weeks.end_of(week) { sheets.append(sample_sheets(state.sample, week, now)) }
+  sheets
+}
+
+fn sample_sheets(drawn: Sample, week: Week, now: Moment) -> List<Sheet> {
+  selections = drawn.selections(week, now)
+  [
+    scores_sheet(drawn, week, selections),
+    mix_sheet(drawn, selections),
+    sample_sheet(drawn, selections, now),
+  ]
+}
+
+fn scores_sheet(drawn: Sample, week: Week, selections: [Selection]) -> Sheet {
+  var rows = List<Row>()
+  for agents_own in selections.chunks_by(selection => copy selection.stratum.agent) {
+    mix = agents_own.map(selection => drawn.evidence(selection))
+    rows.push([
+      agents_own[0].stratum.agent,
+      decimal(scores.weighted_score(mix)),
+      if scores.is_thin(mix, drawn.config.min_reviews) { "thin" } else { "enough" },
+      "{mix.sum(kind => kind.scores.size)}",
+      "{mix.sum(kind => kind.calls)}",
+      "{scores.reviewed_calls(mix)}",
+      if drawn.is_closed(week) { "final" } else { "provisional" },
+    ])
+  }
+
+  sheet("scores", "agent score evidence reviews calls calls_of_reviewed_types status", rows)
+}
+
+fn mix_sheet(drawn: Sample, selections: [Selection]) -> Sheet {
+  var rows = List<Row>()
+  for selection in selections {
+    kind = drawn.evidence(selection)
+    rows.push([
+      selection.stratum.agent,
+      kind.call_type,
+      "{kind.calls}",
+      "{selection.drawn.picked.size}",
+      "{kind.scores.size}",
+      decimal(kind.mean()),
+    ])
+  }
+
+  sheet("mix", "agent call_type calls sampled reviews mean", rows)
+}
+
+fn sample_sheet(drawn: Sample, selections: [Selection], now: Moment) -> Sheet {
+  var rows = List<Row>()
+  for selection in selections {
+    for entry in selection.drawn.picked + selection.drawn.passed_over {
+      rows.push([
+        selection.stratum.agent,
+        selection.stratum.call_type,
+        entry.call,
+        entry.ticket.hex(16),
+        drawn.status(entry.call, now).name,
+        drawn.reviews.reviewer(entry.call)?.id else "",
+        drawn.reviews.score(entry.call).map(score => "{score}") else "",
+      ])
+    }
+  }
+
+  sheet("sample", "agent call_type call ticket status reviewer score", rows)
+}
+
+fn complaints_sheet(state: Desk, week: Week, now: Moment) -> Sheet {
+  var rows = List<Row>()
+  reviews = state.complaints.reviews
+  for call in state.complaints.flagged(state.sample.known) {
+    if weeks.week_of(call.ended) != week { continue }
+    rows.push([
+      call.agent,
+      call.call_type,
+      call.id,
+      reasons(state, call.id),
+      reviews.status(call.id, state.sample.config.has_expired(call, now)).name,
+      reviews.reviewer(call.id)?.id else "",
+      reviews.score(call.id).map(score => "{score}") else "",
+    ])
+  }
+
+  sheet("complaints", "agent call_type call complaint status reviewer score", rows)
+}
+
+// Lists the complaints whose calls haven't arrived, perhaps because of a mistyped id.
+pub fn unmatched_complaints(state: Desk) -> Sheet {
+  var rows = List<Row>()
+  for id, complaint in state.complaints.filed {
+    if complaint.is_matched { continue }
+    rows.push([id, weeks.local_text(complaint.received), reasons(state, id)])
+  }
+
+  sheet("unmatched-complaints", "call received complaint", rows)
+}
