@@ -1,4 +1,5 @@
 // A finished call, and what to believe when the stream reports one twice.
+import json { Json }
 
 // Ids become the names of files and parts of addresses, so they keep to what's safe in both.
 fn is_name(text: Str) -> Bool {
@@ -28,6 +29,8 @@ pub data Call {
   language: Language,
   others: List<StaffId>,  // The other staff who took part, in order and without repeats.
 }
+
+pub Call is Json { is_saved = true }
 
 pub fn Call.involves(self, person: StaffId) -> Bool { @agent == person or @others.has(person) }
 

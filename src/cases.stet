@@ -1,4 +1,5 @@
 // The review of one call, and who may carry it out.
+import bytes { Bytes }
 import ./calls { Call, Language, StaffId }
 
 pub data Reviewer { id: StaffId, languages: List<Language> }
@@ -25,6 +26,8 @@ pub type Case { pub readonly call: Call, pub readonly stage: Stage }
       and not @call.others.has(reviewer.id)
       and reviewer.languages.has(@call.language)
   }
+
+pub Case is Bytes
 
 pub fn Case.fetched(call: Call) -> Case { Case { call, stage: :fetched } }
 pub fn Case.unavailable(call: Call) -> Case { Case { call, stage: :unavailable } }

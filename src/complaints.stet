@@ -1,4 +1,5 @@
 // The calls that are reviewed because someone complained. This module only reads the register.
+import bytes { Bytes }
 import ./calls { Call, CallId, StaffId }
 import ./cases { Reviewer, Score }
 import ./config { Config }
@@ -13,6 +14,8 @@ pub type Complaints {
   pub readonly filed: Map<CallId, Complaint> = Map(),
   pub readonly reviews: Track = Track.new(),
 }
+
+pub Complaints is Bytes
 
 pub fn Complaints.new() -> Complaints { Complaints {} }
 

@@ -21,6 +21,15 @@ pub fn Sample.new(terms: Config, now: Moment) -> Sample {
   Sample { config: terms, known: Register.new(terms.seed), open_from: terms.open_from(now) }
 }
 
+pub fn Sample.restore(
+  terms: Config,
+  take known: Register,
+  take reviews: Track,
+  open_from: Moment,
+) -> Sample {
+  Sample { config: terms, known, reviews, open_from }
+}
+
 pub table CallRefusal | message: Str {
   week_closed         | "that call's week is closed"
   in_the_future       | "that call ends more than a day from now"

@@ -1,10 +1,13 @@
 // A line of review work. The random sample has one and the complaints have another.
+import bytes { Bytes }
 import ./calls { Call, CallId, StaffId }
 import ./cases { Case, Load, Reviewer, Score, ScoreRefusal }
 import ./register { Register }
 
 // A case is kept when a late call pushes it out of the sample, since it may come back.
 pub type Track { pub readonly cases: Map<CallId, Case> = Map() }
+
+pub Track is Bytes
 
 pub fn Track.new() -> Track { Track {} }
 
