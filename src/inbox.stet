@@ -1,0 +1,76 @@
+// The folder through which the stream arrives. A file stays there until what it said is saved, so
+// a crash can only make it be read again.
+import io
+import tasks
+import time
+
+pub type Inbox {
+  folder: Path,
+  rejected: Path,
+  unreadable: Set<Text> = Set(),  // These have been logged, and are still tried each time.
+}
+
+pub fn Inbox.open(top: Path) -> Inbox {
+  inbox = Inbox { folder: "{top}/inbox", rejected: "{top}/rejected" }
+  io.make_folders(inbox.folder)
+  io.make_folders(inbox.rejected)
+  inbox
+}
+
+// A file that has been read, as it was just before.
+pub type Batch { name: Text, stat: io.Stat, refusals: List<Text> }
+
+// Passes on each line of the files that are here now, and returns those files for `remove`.
+// `handle` returns the reason if it refuses a line.
+pub fn Inbox.read(edit self, handle: fn([u8]) -> Text?) -> List<Batch> {
+  var batches = List<Batch>(), unreadable = Set<Text>()
+  for name in io.list_names(@folder).filter(is_ready) {
+    found = @read_file(name, handle) catch io.Error(e) {
+      if tasks.is_canceled() { fail e }
+      if not @unreadable.has(name) { Log.line("skipping an inbox file for now: {e}") }
+      unreadable.add(name)
+      continue
+    }
+
+    if found is some(batch) { batches.push(batch) }
+  }
+
+  @unreadable = unreadable
+  batches
+}
+
+// A sender gives a file another name until it's complete.
+fn is_ready(name: Str) -> Bool { name.ends_with(".jsonl") and not name.starts_with(".") }
+
+fn Inbox.read_file(self, name: Str, handle: fn([u8]) -> Text?) -> Batch? {
+  path: Path = "{@folder}/{name}"
+  stat = try io.stat(path)
+  if stat.kind is not :file { return none }
+
+  var refusals = List<Text>(), number = 0
+  io.open(path).each_line(line => {
+    number += 1
+    if number % 1000 == 0 and not tasks.yield_now() { fail io.error(path, :canceled) }
+    if not line.trim().is_empty() and handle(line) is some(reason) {
+      refusals.push("{name}:{number}: {reason}\t{line.utf8_lossy()}\n")
+    }
+  })
+
+  Batch { name, stat, refusals }
+}
+
+// Sets aside the refused lines, and removes the files. One that has changed is left to be read
+// again.
+pub fn Inbox.remove(self, batches: [Batch]) {
+  refusals = batches.flat_map(batch => copy batch.refusals)
+  if not refusals.is_empty() {
+    log_name = "{time.date(Clock.now())}.log"
+    io.append_lines("{@rejected}/{log_name}", refusals.join(""))
+    Log.line("refused {refusals.size.with_noun("line", "lines")}: see rejected/{log_name}")
+  }
+
+  for batch in batches {
+    path: Path = "{@folder}/{batch.name}"
+    if io.stat(path) == batch.stat { io.remove(path, durable: false) }
+  }
+}
