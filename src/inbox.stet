@@ -66,7 +66,7 @@ pub fn Inbox.remove(self, batches: [Batch]) {
   if not refusals.is_empty() {
     log_name = "{time.date(Clock.now())}.log"
     io.append_lines("{@rejected}/{log_name}", refusals.join(""))
-    Log.line("refused {refusals.size.with_noun("line", "lines")}: see rejected/{log_name}")
+    Log.line("refused {refusals.size} of the inbox's lines: see rejected/{log_name}")
   }
 
   for batch in batches {

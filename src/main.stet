@@ -1,3 +1,61 @@
-// call-draw: draws a fair sample of finished calls for team leaders to review.
+// call-draw run DESK [--once]
+//
+// Draws a fair sample of finished calls for team leaders to review. README.md describes the files
+// in the folder DESK.
+import cli
+import error
+import io
+import json
+import sockets
+import tasks
+import ./config { Config }
+import ./worker
 
-fn main() -> u8 { 0 }
+// Draws a fair sample of finished calls for team leaders to review.
+data Options { command: Command }
+
+type Command =
+  | run(desk: cli.File, Run)  // draw, fetch, assign and publish until stopped
+
+data Run {
+  once: Bool,  // do what can be done now, and exit
+}
+
+Options is cli.Cli { command as "COMMAND" }
+Run is cli.Cli
+
+fn read_config(top: Path) -> Config {
+  json.decode_strict<Config>(io.read("{top}/config.json")) catch json.Error(e) {
+    fail error.other("config.json: {e}")
+  }
+}
+
+fn work(top: Path, once: Bool) {
+  terms = read_config(top)
+  _lock = io.lock("{top}/lock", 0s) catch io.Error { reason: :busy, .. } {
+    fail error.other("another worker is using this desk")
+  }
+
+  worker.run(top, terms, once)
+}
+
+// The worker is safe to stop at any point, so a signal only has to cancel it.
+fn run(top: Path, once: Bool) -> u8 {
+  (exit_code, received) = sockets.until_signal([:int, :term, :hup], 10s, () => {
+    work(top, once) catch e {
+      if not tasks.is_canceled() { return io.report(1, "call-draw: {e}") }
+    }
+
+    0
+  })
+
+  if received is some(signal) { Signals.exit_with_signal(signal) }
+  exit_code
+}
+
+fn main() -> u8 {
+  options = cli.read<Options>("call-draw") catch e { return cli.report(e) }
+  match options.command {
+    :run(desk, how) => run(desk.path(), how.once)
+  }
+}

@@ -25,7 +25,9 @@ fn decimal(score: Hundredths?) -> Text {
   if score is some(units) { "{units / 100}.{(units % 100).zero_pad(2)}" } else { "" }
 }
 
-pub fn recording_name(id: CallId) -> Text { "{id}.wav" }
+pub const recording_suffix: Str = ".wav"
+
+pub fn recording_name(id: CallId) -> Text { "{id}{recording_suffix}" }
 
 // No reviewer's id begins with an underscore.
 const unassigned: Str = "_unassigned"
