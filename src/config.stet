@@ -5,6 +5,7 @@ import ./weeks
 
 pub type Seed = Text where not it.is_blank(), "can't be blank"
 pub type Count = Size where it >= 1
+pub type Fetches = Int where 1 <= it <= 256
 pub type Days = Int where 1 <= it <= 36_500
 
 pub data Config is Json {
@@ -13,7 +14,7 @@ pub data Config is Json {
   calls_per_type: Count = 3,  // The sample for each agent, call type and week.
   min_reviews: Count = 3,     // A weekly score with fewer is thin.
   review_days: Days = 7,      // How long before its expiry a call should reach a reviewer.
-  fetches: Count = 4,         // How many recordings each track fetches at once.
+  fetches: Fetches = 4,       // How many recordings each track fetches at once.
 }
 
 // A call that has only just ended may not be in the archive yet, and would look unavailable.

@@ -59,7 +59,7 @@ pub fn Folders.recording(self, purpose: Purpose, id: CallId) -> Path {
 
 // The disk is the only record of which recordings are here, so one that's deleted is fetched again.
 pub fn Folders.on_disk(self, purpose: Purpose) -> Set<CallId> {
-  names = io.list_names(@recordings(purpose))
+  names = io.list(@recordings(purpose)).filter(file => file.stat.size > 0).map(file => file.name)
   Set.of(names.filter_map(name => CallId.of(try name.strip_suffix(reports.recording_suffix))))
 }
 

@@ -8,6 +8,7 @@ import io
 import json
 import sockets
 import tasks
+import ./archive { Archive }
 import ./config { Config }
 import ./worker
 
@@ -30,23 +31,23 @@ fn read_config(top: Path) -> Config {
   }
 }
 
-fn work(top: Path, once: Bool) {
+fn work(top: Path, once: Bool) -> u8 {
   terms = read_config(top)
+  source = Archive.from_env()
   _lock = io.lock("{top}/lock", 0s) catch io.Error { reason: :busy, .. } {
     fail error.other("another worker is using this desk")
   }
 
-  worker.run(top, terms, once)
+  failed_fetches = worker.run(top, terms, source, once)
+  if once and failed_fetches > 0 { 3 } else { 0 }
 }
 
 // The worker is safe to stop at any point, so a signal only has to cancel it.
 fn run(top: Path, once: Bool) -> u8 {
   (exit_code, received) = sockets.until_signal([:int, :term, :hup], 10s, () => {
     work(top, once) catch e {
-      if not tasks.is_canceled() { return io.report(1, "call-draw: {e}") }
+      if tasks.is_canceled() { 1 } else { io.report(1, "call-draw: {e}") }
     }
-
-    0
   })
 
   if received is some(signal) { Signals.exit_with_signal(signal) }

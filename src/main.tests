@@ -1,16 +1,41 @@
 // These tests run the real main on a simulated machine.
 import json
 import server/scenarios {
-  CommandResult, checkpoint, move_clock, read_file, run_command, start_command, wait, write_file,
+  CommandResult, FakeResponse, PeerRequest, Peers, checkpoint, move_clock, peer_address, read_file,
+  remove_file, run_command, set_peer, start_command, wait, write_file,
 }
 import ./calls { Call, CallId }
 import ./events { Event }
-import ./helpers { at, call, complaint_about, next_monday, report_of, tuesday }
+import ./helpers { at, call, complaint_about, next_monday, report_of, review_of, tuesday }
 
 const config_json = `{"seed":"nile","retention_days":30,"calls_per_type":2,"min_reviews":2}`
 const reviewers_json = `[{"id":"hana","languages":["ar","en"]},{"id":"omar","languages":["ar"]}]`
 const once = "run desk --once"
 const closing = at("2027-02-09T00:00:00+02:00")
+
+// A call's recording is its id, and takes `delay` to come.
+shared type FakeArchive {
+  gone: Map<Text, Int> = Map(),
+  asked: List<Text> = [],
+  delay: Duration = 0s,
+}
+
+FakeArchive is Peers {
+  fn respond(edit self, request: PeerRequest) -> FakeResponse {
+    expect request.header("authorization") == "Bearer open-sesame"
+    match request.route {
+      ["GET", "health"] => FakeResponse {}
+      ["GET", "recordings", id] => {
+        @asked.push(id)
+        if @gone.get(id) is some(status) { return FakeResponse { status, body: "" } }
+        FakeResponse { body: id, delay_ms: @delay.ms() }
+      }
+      else => FakeResponse { status: 404 }
+    }
+  }
+}
+
+with Peers = FakeArchive {}
 
 fn go_to(moment: Moment) { move_clock(moment - Moment.from_ms(checkpoint().at)) }
 
@@ -19,6 +44,7 @@ fn with_desk(story: fn()) {
   scenarios.run(
     main,
     autostart: false,
+    settings: ["ARCHIVE_URL={peer_address("archive")}", "ARCHIVE_TOKEN=open-sesame"],
     files: [("desk/config.json", config_json), ("desk/reviewers.json", reviewers_json)],
     () => {
       go_to(next_monday)
@@ -39,6 +65,8 @@ fn sheet(path: Str, columns: [Size]) -> Text {
 }
 
 fn sampled() -> Text { sheet("reports/2027-01-03/sample", [2, 4]) }
+fn queue(reviewer: Str) -> Text { sheet("queue/{reviewer}", [0, 1]) }
+fn recording(name: Str) -> Text? { read_file("desk/recordings/{name}.wav") }
 fn scores() -> Text { sheet("reports/2027-01-03/scores", [0, 1, 2, 3, 4, 6]) }
 
 test "a week is published when it ends, and is final when its recordings have expired"
@@ -93,5 +121,99 @@ test "a mistake in the setup is explained" with scenarios {
     write_file("desk/{file}.json", text)
     result = run_command(once)
     expect result.exit_code == 1 and result.stderr.contains(message)
+  })
+}
+
+test "a week from its calls to its score, with a lost recording and a complaint" with scenarios {
+  Peers.gone["c3"] = each(404, 410, 200)  // The last is an empty recording.
+  with_desk(() => {
+    deliver("1", reports_of(["c1", "c2", "c3", "c4", "c5"]) + [complaint_about("c4")])
+    expect run_command(once) == CommandResult {}
+    expect sampled() == "c5 in_review; c1 in_review; c3 unavailable"
+    expect queue("hana") == "complaint c4; sample c5" and queue("omar") == "sample c1"
+    expect recording("sample/c5") == "c5" and recording("complaint/c4") == "c4"
+
+    deliver("2", [
+      review_of(:sample, "c5", "Hana", 90),
+      review_of(:sample, "c1", "omar", 75),
+      review_of(:complaint, "c4", "hana", 0),
+    ])
+    expect run_command(once) == CommandResult {}
+    expect scores() == "amr 82.50 enough 2 5 provisional" and queue("hana") == ""
+    expect recording("sample/c5") is none and recording("complaint/c4") is none
+    expect Peers.asked.sorted() == ["c1", "c3", "c4", "c5"]
+  })
+}
+
+test "an archive that's down, refuses us or isn't there replaces nothing" with scenarios {
+  with_desk(() => {
+    set_peer("archive", each(:down, :stall, :status(401), :status(404), :status(503)))
+    deliver("1", reports_of(["c1", "c3", "c5"]))
+    expect run_command(once).exit_code == 3
+    expect sampled() == "c3 not_fetched; c5 not_fetched"
+  })
+}
+
+test "a running worker keeps trying until the archive is back" with scenarios {
+  with_desk(() => {
+    set_peer("archive", :status(503))
+    deliver("1", reports_of(["c3"]))
+    _ = start_command("run desk")
+    wait(10s)
+    set_peer("archive", :ok)
+    wait(70s)
+    expect sampled() == "c3 in_review"
+  })
+}
+
+test "the stream is read while fetches are slow, and a displaced call isn't assigned"
+    with scenarios {
+  Peers.delay = 30s
+  with_desk(() => {
+    deliver("1", reports_of(["c3", "c5"]))
+    _ = start_command("run desk")
+    wait(5s)
+    deliver("2", reports_of(["c8"]))
+    wait(5s)
+    expect sampled() == "c8 not_fetched; c3 not_fetched"
+
+    wait(35s)
+    expect sampled() == "c8 in_review; c3 in_review" and recording("sample/c5") is none
+    expect Peers.asked.sorted() == ["c3", "c5", "c8"]
+  })
+}
+
+test "a review moves when its reviewer leaves or turns out to have taken part" with scenarios {
+  with_desk(() => {
+    deliver("1", reports_of(["c3"]))
+    _ = start_command("run desk")
+    wait(5s)
+    expect queue("hana") == "sample c3"
+
+    deliver("2", [
+      report_of(Call { ..call("c3"), others: ["hana"] }),
+      review_of(:sample, "c3", "hana", 99),
+    ])
+    wait(5s)
+    expect queue("hana") == "" and queue("omar") == "sample c3" and sampled() == "c3 in_review"
+
+    write_file("desk/reviewers.json", `[{"id":"hana","languages":["ar"]}]`)
+    wait(5s)
+    expect queue("omar") == "no sheet" and queue("_unassigned") == "sample c3"
+  })
+}
+
+test "a recording is fetched again if it's deleted, and is deleted when it expires" with scenarios {
+  with_desk(() => {
+    deliver("1", reports_of(["c3"]))
+    _ = start_command("run desk")
+    wait(5s)
+    remove_file("desk/recordings/sample/c3.wav")
+    wait(65s)
+    expect recording("sample/c3") == "c3"
+
+    go_to(call("c3").ended + 720h)
+    wait(65s)
+    expect recording("sample/c3") is none and queue("hana") == "" and sampled() == "c3 missed"
   })
 }

@@ -1,10 +1,12 @@
 // The loop that owns the desk. Each round takes in what has happened, saves it, and then shows it.
 import tasks
+import ./archive { Archive }
 import ./calls { CallId }
 import ./cases { ScoreRefusal }
 import ./config { Config }
 import ./desk { Desk }
 import ./events { Purpose }
+import ./fetches { FetchBoard, Fetches, Outcome }
 import ./folders { Folders }
 import ./inbox { Batch, Inbox }
 import ./reports
@@ -17,24 +19,57 @@ const poll_interval = 2s
 // Time alone makes calls fall due and expire, so there's a round this often even with no news.
 const quiet_interval = 1m
 
-type Worker { desk: Desk, store: Store, inbox: Inbox, roster: Roster, folders: Folders }
+type Worker {
+  desk: Desk,
+  store: Store,
+  inbox: Inbox,
+  roster: Roster,
+  folders: Folders,
+  failed_fetches: Int = 0,
+}
 
 // Runs until the task is canceled, or with `once`, until there's nothing more to do for now.
-pub fn run(top: Path, terms: Config, once: Bool) {
-  var worker = Worker.open(top, terms), next_round = Clock.monotonic()
+// Returns how many fetches failed.
+pub fn run(top: Path, terms: Config, source: Archive, once: Bool) -> Int {
+  places = Folders.open(top)
+  var worker = Worker.open(top, terms, places)
+  with Fetches = FetchBoard.new() {
+    tasks.cancel_when(
+      () => worker.watch(once),
+      () => fetches.serve(terms.fetches, (purpose, id) => fetch(source, places, purpose, id)),
+    )
+  }
+
+  worker.failed_fetches
+}
+
+fn fetch(source: Archive, places: Folders, purpose: Purpose, id: CallId) -> Outcome {
+  was_found = source.fetch(id, places.recording(purpose, id)) catch e {
+    if not tasks.is_canceled() { Log.line("{id}: couldn't fetch the recording for now: {e}") }
+    return :failed
+  }
+
+  if was_found { :saved } else { :gone }
+}
+
+fn Worker.watch(edit self, once: Bool) {
+  started = Clock.monotonic()
+  var next_round = started
   loop {
-    batches = worker.read_inbox()
-    has_new_roster = worker.roster.reload()
-    if not batches.is_empty() or has_new_roster or Clock.monotonic() >= next_round {
-      worker.round(batches)
+    batches = @read_inbox()
+    has_new_roster = @roster.reload()
+    has_fetched = @take_fetches()
+    if not batches.is_empty() or has_new_roster or has_fetched or Clock.monotonic() >= next_round {
+      // With `once`, no retry ever falls due, so the run ends however broken the archive is.
+      @round(batches, retry_by: if once { started } else { Clock.monotonic() })
       next_round = Clock.monotonic() + quiet_interval
     }
 
-    if once or tasks.sleep(poll_interval) is not :woke { return }
+    if (once and Fetches.is_idle()) or tasks.sleep(poll_interval) is not :woke { return }
   }
 }
 
-fn Worker.open(top: Path, terms: Config) -> Worker {
+fn Worker.open(top: Path, terms: Config, places: Folders) -> Worker {
   reviewers = Roster.open("{top}/reviewers.json")
   (saved, state) = store.open("{top}/saved", terms, Clock.now())
   var worker = Worker {
@@ -42,7 +77,7 @@ fn Worker.open(top: Path, terms: Config) -> Worker {
     store: saved,
     inbox: Inbox.open(top),
     roster: reviewers,
-    folders: Folders.open(top),
+    folders: places,
   }
 
   // If a crash interrupted a closing, finish it before any event can change that week.
@@ -64,7 +99,21 @@ fn Worker.read_inbox(edit self) -> List<Batch> {
   })
 }
 
-fn Worker.round(edit self, batches: [Batch]) {
+// Returns true if any fetch has ended.
+fn Worker.take_fetches(edit self) -> Bool {
+  finished = Fetches.take_finished()
+  for done in finished {
+    match done.outcome {
+      :saved => {}  // The round finds it on disk.
+      :gone => @desk.mark_unavailable(done.purpose, done.id)
+      :failed => @failed_fetches += 1
+    }
+  }
+
+  not finished.is_empty()
+}
+
+fn Worker.round(edit self, batches: [Batch], retry_by: MonotonicTime) {
   now = Clock.now()
   on_disk = Map.of(Purpose.all, purpose => (purpose, @folders.on_disk(purpose)))
   for purpose, ids in on_disk { @desk.advance(purpose, now, @roster.reviewers, ids) }
@@ -74,7 +123,7 @@ fn Worker.round(edit self, batches: [Batch]) {
   @inbox.remove(batches)
   @finish_closed_weeks(now)
   @publish(now)
-  for purpose, ids in on_disk { @tend_recordings(purpose, ids, now) }
+  for purpose, ids in on_disk { @tend_recordings(purpose, ids, now, retry_by) }
 }
 
 fn Worker.finish_closed_weeks(edit self, now: Moment) {
@@ -95,8 +144,16 @@ fn Worker.publish(self, now: Moment) {
   }
 }
 
-// Deletes the recordings that are scored, expired or no longer chosen.
-fn Worker.tend_recordings(self, purpose: Purpose, on_disk: Set<CallId>, now: Moment) {
-  needed = Set.of(@desk.open_calls(purpose, now).map(call => call.id))
-  for id in on_disk.difference(needed) { @folders.remove_recording(purpose, id) }
+// Asks for the recordings that are missing, and deletes those that are scored, expired or no longer
+// chosen.
+fn Worker.tend_recordings(
+  self,
+  purpose: Purpose,
+  on_disk: Set<CallId>,
+  now: Moment,
+  retry_by: MonotonicTime,
+) {
+  needed = @desk.open_calls(purpose, now).map(call => call.id)
+  Fetches.want(purpose, needed.filter(id => not on_disk.has(id)), retry_by)
+  for id in on_disk.difference(Set.of(needed)) { @folders.remove_recording(purpose, id) }
 }
