@@ -78,4 +78,5 @@ pub fn Desk.reviews(self, purpose: Purpose) -> read Track {
   }
 }
 
+pub fn Desk.close_expired_weeks(edit self, now: Moment) { @sample.close_expired_weeks(now) }
 pub fn Desk.forget(edit self, week: Week) { @sample.forget(week) }

@@ -24,31 +24,27 @@ pub fn Folders.publish_queues(self, sheets: [Sheet]) {
   update(folder, sheets)
   for name in io.list_names(folder) {
     if name.ends_with(".csv") and not sheets.any(sheet => sheet.name == name) {
-      io.remove("{folder}/{name}", durable: false)
+      io.remove("{folder}/{name}")
     }
   }
 }
 
 pub fn Folders.publish_report(self, sheet: Sheet) { update("{@top}/reports", [sheet]) }
-pub fn Folders.publish_week(self, week: Week, sheets: [Sheet]) { update(@week(week), sheets) }
 
-// These sheets can't be made again, so they're safe from a power cut when this returns.
-pub fn Folders.publish_final(self, week: Week, sheets: [Sheet]) {
-  io.make_folders(@week(week))
-  for sheet in sheets { io.save("{@week(week)}/{sheet.name}", sheet.text) }
+pub fn Folders.publish_week(self, week: Week, sheets: [Sheet]) {
+  update("{@top}/reports/{week}", sheets)
 }
 
-fn Folders.week(self, week: Week) -> Path { "{@top}/reports/{week}" }
-
-// Writes the sheets that differ from their files, which also mends any that a power cut spoiled.
+// Writes the sheets that differ from their files.
 fn update(folder: Path, sheets: [Sheet]) {
   io.make_folders(folder)
   for sheet in sheets {
     path: Path = "{folder}/{sheet.name}"
-    if not io.exists(path) or io.read(path) != sheet.text.bytes {
-      io.save(path, sheet.text, durable: false)
-    }
+    if not io.exists(path) or io.read(path) != sheet.text.bytes { io.save(path, sheet.text) }
   }
+
+  // A sheet that matched may be from a run that was killed before its save was durable.
+  io.sync(folder)
 }
 
 fn Folders.recordings(self, purpose: Purpose) -> Path { "{@top}/recordings/{purpose.name}" }
@@ -63,6 +59,7 @@ pub fn Folders.on_disk(self, purpose: Purpose) -> Set<CallId> {
   Set.of(names.filter_map(name => CallId.of(try name.strip_suffix(reports.recording_suffix))))
 }
 
-pub fn Folders.remove_recording(self, purpose: Purpose, id: CallId) {
-  io.remove(@recording(purpose, id), durable: false)
+pub fn Folders.remove_recordings(self, purpose: Purpose, ids: Set<CallId>) {
+  for id in ids { io.remove(@recording(purpose, id), durable: false) }
+  io.sync(@recordings(purpose))
 }

@@ -39,6 +39,8 @@ pub fn Inbox.read(edit self, handle: fn([u8]) -> Text?) -> List<Batch> {
   batches
 }
 
+pub fn Inbox.has_unreadable(self) -> Bool { not @unreadable.is_empty() }
+
 // A sender gives a file another name until it's complete.
 fn is_ready(name: Str) -> Bool { name.ends_with(".jsonl") and not name.starts_with(".") }
 
@@ -73,4 +75,7 @@ pub fn Inbox.remove(self, batches: [Batch]) {
     path: Path = "{@folder}/{batch.name}"
     if io.stat(path) == batch.stat { io.remove(path, durable: false) }
   }
+
+  // A file that came back after its week had closed would be refused, and raise a false alarm.
+  io.sync(@folder)
 }

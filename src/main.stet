@@ -38,8 +38,8 @@ fn work(top: Path, once: Bool) -> u8 {
     fail error.other("another worker is using this desk")
   }
 
-  failed_fetches = worker.run(top, terms, source, once)
-  if once and failed_fetches > 0 { 3 } else { 0 }
+  did_everything = worker.run(top, terms, source, once)
+  if once and not did_everything { 3 } else { 0 }
 }
 
 // The worker is safe to stop at any point, so a signal only has to cancel it.

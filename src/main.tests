@@ -1,8 +1,8 @@
 // These tests run the real main on a simulated machine.
 import json
 import server/scenarios {
-  CommandResult, FakeResponse, PeerRequest, Peers, checkpoint, move_clock, peer_address, read_file,
-  remove_file, run_command, set_peer, start_command, wait, write_file,
+  CommandResult, FakeResponse, PeerRequest, Peers, checkpoint, move_clock, peer_address, power_loss,
+  read_file, remove_file, run_command, set_peer, start_command, wait, write_file,
 }
 import ./calls { Call, CallId }
 import ./events { Event }
@@ -215,5 +215,42 @@ test "a recording is fetched again if it's deleted, and is deleted when it expir
     go_to(call("c3").ended + 720h)
     wait(65s)
     expect recording("sample/c3") is none and queue("hana") == "" and sampled() == "c3 missed"
+  })
+}
+
+test "whatever fails while calls come in, each counts once and only the lost one is replaced"
+    with scenarios {
+  Peers.gone["c3"] = 404
+  with_desk(() => {
+    deliver("1", reports_of(["c1", "c2", "c3"]))
+    deliver("2", reports_of(["c4", "c5", "c1"]) + [complaint_about("c4")])
+    _ = simulate(() => run_command(once))
+
+    go_to(next_monday)
+    expect run_command(once).exit_code == 0
+    expect sampled() == "c5 in_review; c1 in_review; c3 unavailable"
+    expect scores() == "amr  thin 0 5 provisional"
+    expect sheet("reports/2027-01-03/complaints", [2, 3, 4]) == "c4 rude in_review"
+    expect recording("sample/c5") == "c5" and recording("sample/c1") == "c1"
+  })
+}
+
+test "whatever fails while a week closes, its last review is in the final score" with scenarios {
+  with_desk(() => {
+    deliver("1", reports_of(["c3"]) + [complaint_about("c3")])
+    expect run_command(once).exit_code == 0
+    go_to(closing)
+    deliver("2", [review_of(:sample, "c3", "hana", 70), review_of(:complaint, "c3", "hana", 10)])
+    _ = simulate(() => run_command(once))
+
+    go_to(closing + 1h)
+    expect run_command(once).exit_code == 0
+    power_loss()
+    expect scores() == "amr 70.00 thin 1 1 final"
+    expect sheet("reports/2027-01-03/complaints", [2, 4, 6]) == "c3 scored 10"
+
+    expect run_command(once).exit_code == 0
+    expect read_file("desk/saved/calls/2027-01-03.jsonl") is none and recording("sample/c3") is none
+    expect sheet("reports/unmatched-complaints", [0]) == ""
   })
 }

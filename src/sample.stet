@@ -89,7 +89,6 @@ pub fn Sample.open_calls(self, now: Moment) -> List<Call> {
 pub fn Sample.advance(edit self, now: Moment, roster: [Reviewer], on_disk: Set<CallId>) {
   @reviews.refresh(@known, roster)
   @reviews.assign(@open_calls(now), on_disk, roster)
-  @open_from = max(@open_from, @config.open_from(now))
 }
 
 // Only the calls that are picked count, and not one that was reviewed and then displaced.
@@ -99,6 +98,10 @@ pub fn Sample.evidence(self, selection: Selection) -> Evidence {
     calls: selection.calls,
     scores: selection.drawn.picked.filter_map(entry => @reviews.score(entry.call)),
   }
+}
+
+pub fn Sample.close_expired_weeks(edit self, now: Moment) {
+  @open_from = max(@open_from, @config.open_from(now))
 }
 
 pub fn Sample.is_closed(self, week: Week) -> Bool { weeks.end_of(week) <= @open_from }

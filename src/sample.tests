@@ -68,11 +68,11 @@ test "a review stops counting when a late call displaces it, and counts again if
 test "a week closes when its last recording expires, and stays closed" {
   var sample = sample_of(["c1"])
   closing = at("2027-02-09T00:00:00+02:00")
-  sample.fetch_all(closing - 1ms)
+  sample.close_expired_weeks(closing - 1ms)
   expect not sample.is_closed(week) and sample.add_call(call("c2"), closing - 1ms)
 
-  sample.fetch_all(closing)
-  sample.fetch_all(tuesday)
+  sample.close_expired_weeks(closing)
+  sample.close_expired_weeks(tuesday)
   expect sample.is_closed(week)
   expect sample.add_call(call("c3"), tuesday) fails :week_closed
 }

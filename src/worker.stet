@@ -25,12 +25,12 @@ type Worker {
   inbox: Inbox,
   roster: Roster,
   folders: Folders,
-  failed_fetches: Int = 0,
+  has_failed_fetch: Bool = false,
 }
 
 // Runs until the task is canceled, or with `once`, until there's nothing more to do for now.
-// Returns how many fetches failed.
-pub fn run(top: Path, terms: Config, source: Archive, once: Bool) -> Int {
+// Returns false if a fetch failed, or an inbox file is still unread.
+pub fn run(top: Path, terms: Config, source: Archive, once: Bool) -> Bool {
   places = Folders.open(top)
   var worker = Worker.open(top, terms, places)
   with Fetches = FetchBoard.new() {
@@ -40,7 +40,7 @@ pub fn run(top: Path, terms: Config, source: Archive, once: Bool) -> Int {
     )
   }
 
-  worker.failed_fetches
+  not worker.has_failed_fetch and not worker.inbox.has_unreadable()
 }
 
 fn fetch(source: Archive, places: Folders, purpose: Purpose, id: CallId) -> Outcome {
@@ -56,10 +56,14 @@ fn Worker.watch(edit self, once: Bool) {
   started = Clock.monotonic()
   var next_round = started
   loop {
+    listed_at = Clock.now()
     batches = @read_inbox()
     has_new_roster = @roster.reload()
     has_fetched = @take_fetches()
     if not batches.is_empty() or has_new_roster or has_fetched or Clock.monotonic() >= next_round {
+      // A week closes only once everything that came in time has been read.
+      if not @inbox.has_unreadable() { @desk.close_expired_weeks(listed_at) }
+
       // With `once`, no retry ever falls due, so the run ends however broken the archive is.
       @round(batches, retry_by: if once { started } else { Clock.monotonic() })
       next_round = Clock.monotonic() + quiet_interval
@@ -106,7 +110,7 @@ fn Worker.take_fetches(edit self) -> Bool {
     match done.outcome {
       :saved => {}  // The round finds it on disk.
       :gone => @desk.mark_unavailable(done.purpose, done.id)
-      :failed => @failed_fetches += 1
+      :failed => @has_failed_fetch = true
     }
   }
 
@@ -129,7 +133,7 @@ fn Worker.round(edit self, batches: [Batch], retry_by: MonotonicTime) {
 fn Worker.finish_closed_weeks(edit self, now: Moment) {
   for week in @store.weeks() {
     if not @desk.sample.is_closed(week) { continue }
-    @folders.publish_final(week, reports.for_week(@desk, week, now))
+    @folders.publish_week(week, reports.for_week(@desk, week, now))
     @store.forget(week)
     @desk.forget(week)
     Log.line("the week of {week} is final")
@@ -155,5 +159,5 @@ fn Worker.tend_recordings(
 ) {
   needed = @desk.open_calls(purpose, now).map(call => call.id)
   Fetches.want(purpose, needed.filter(id => not on_disk.has(id)), retry_by)
-  for id in on_disk.difference(Set.of(needed)) { @folders.remove_recording(purpose, id) }
+  @folders.remove_recordings(purpose, on_disk.difference(Set.of(needed)))
 }
