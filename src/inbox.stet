@@ -1,5 +1,6 @@
 // The folder through which the stream arrives. A file stays there until what it said is saved, so
 // a crash can only make it be read again.
+import codec
 import io
 import tasks
 import time
@@ -78,4 +79,27 @@ pub fn Inbox.remove(self, batches: [Batch]) {
 
   // A file that came back after its week had closed would be refused, and raise a false alarm.
   io.sync(@folder)
+}
+
+// Copies standard input to the inbox as its lines come, until it ends.
+pub fn forward_stdin(top: Path) {
+  folder: Path = "{top}/inbox"
+  io.make_folders(folder)
+  var pending = List<u8>()
+  while io.read_stdin_chunk() is some(chunk) {
+    whole_lines = chunk.find_last('\n').map(last => last + 1) else 0
+    if whole_lines > 0 {
+      drop_off(folder, concat([pending, chunk[..whole_lines]]))
+      pending.clear()
+    }
+
+    pending.extend(chunk[whole_lines..])
+  }
+
+  if not pending.is_empty() { drop_off(folder, pending) }
+}
+
+// The names sort by time, and several senders never choose the same one.
+fn drop_off(folder: Path, lines: [u8]) {
+  io.save("{folder}/{Clock.now().micros()}-{codec.hex(Random.bytes(8))}.jsonl", lines)
 }

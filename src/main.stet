@@ -1,4 +1,5 @@
 // call-draw run DESK [--once]
+// call-draw send DESK
 //
 // Draws a fair sample of finished calls for team leaders to review. README.md describes the files
 // in the folder DESK.
@@ -10,6 +11,7 @@ import sockets
 import tasks
 import ./archive { Archive }
 import ./config { Config }
+import ./inbox
 import ./worker
 
 // Draws a fair sample of finished calls for team leaders to review.
@@ -17,6 +19,7 @@ data Options { command: Command }
 
 type Command =
   | run(desk: cli.File, Run)  // draw, fetch, assign and publish until stopped
+  | send(desk: cli.File)      // pass the events on standard input to the worker
 
 data Run {
   once: Bool,  // do what can be done now, and exit
@@ -54,9 +57,19 @@ fn run(top: Path, once: Bool) -> u8 {
   exit_code
 }
 
+fn send(top: Path) {
+  // A mistyped folder would swallow the stream.
+  if not io.exists("{top}/config.json") { fail error.other("that folder has no config.json") }
+  inbox.forward_stdin(top)
+}
+
 fn main() -> u8 {
   options = cli.read<Options>("call-draw") catch e { return cli.report(e) }
   match options.command {
     :run(desk, how) => run(desk.path(), how.once)
+    :send(desk) => {
+      send(desk.path()) catch e { return io.report(1, "call-draw: {e}") }
+      0
+    }
   }
 }

@@ -1,5 +1,6 @@
 // These tests run the real main on a simulated machine.
 import json
+import tasks
 import server/scenarios {
   CommandResult, FakeResponse, PeerRequest, Peers, checkpoint, move_clock, peer_address, power_loss,
   read_file, remove_file, run_command, set_peer, start_command, wait, write_file,
@@ -252,5 +253,40 @@ test "whatever fails while a week closes, its last review is in the final score"
     expect run_command(once).exit_code == 0
     expect read_file("desk/saved/calls/2027-01-03.jsonl") is none and recording("sample/c3") is none
     expect sheet("reports/unmatched-complaints", [0]) == ""
+  })
+}
+
+test "send passes on each line once it's whole, and the last even with no newline" with scenarios {
+  with_desk(() => {
+    _ = start_command("run desk")
+    sender = start_command("send desk")
+    second = json.encode(report_of(call("c3")))
+    sender.type_text(lines_of(reports_of(["c5"])) + second[..20])
+    wait(8s)
+    expect sampled() == "c5 in_review"
+
+    sender.type_text(second[20..])
+    sender.close_input()
+    wait(8s)
+    expect sender.exit_code() == 0 and sampled() == "c3 in_review; c5 in_review"
+    expect run_command("send dsek", input: second).exit_code == 1
+  })
+}
+
+test "several senders and the worker can act at once" with scenarios {
+  with_desk(() => {
+    _ = start_command("run desk")
+    simulate(only: [], () => {
+      _ = tasks.map_index(3, i => {
+        batch = reports_of(["c{i + 1}", "c{i + 2}", "c{i + 3}"])
+        expect run_command("send desk", input: lines_of(batch)) == CommandResult {}
+      })
+
+      wait(10s)
+    })
+
+    // The simulation resumes tasks late, so the worker may have a round still to go.
+    wait(10s)
+    expect sampled() == "c3 in_review; c5 in_review" and scores() == "amr  thin 0 5 provisional"
   })
 }
