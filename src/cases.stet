@@ -79,6 +79,8 @@ pub table ScoreRefusal | message: Str {
 
 // Sending the same score again is harmless, so that a batch can be replayed after a crash.
 pub fn Case.take_score(edit self, from: StaffId, score: Score) {
+  claim if old @stage is :assigned(reviewer) { succeeds == (reviewer.id == from) }
+  claim if old @stage is :fetched | :unavailable { fails }
   claim if succeeds {
     @stage is :scored(reviewer, given) and reviewer.id == from and given == score
   }

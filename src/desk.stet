@@ -79,4 +79,7 @@ pub fn Desk.reviews(self, purpose: Purpose) -> read Track {
 }
 
 pub fn Desk.close_expired_weeks(edit self, now: Moment) { @sample.close_expired_weeks(now) }
-pub fn Desk.forget(edit self, week: Week) { @sample.forget(week) }
+
+pub fn Desk.forget(edit self, week: Week) {
+  @sample.forget(week)  // allow(slow-guard): it runs once a week
+}

@@ -40,9 +40,42 @@ pub fn weighted_score(mix: [Evidence]) -> Hundredths? {
   claim (result is none) == (weight == 0)
   claim if result is some(score) { 2 * (score * weight - points).abs() <= weight }
 
+  // The weighting can't give an agent less than their worst type, or more than their best.
+  claim every low: Int {
+    if result is some(score)
+        and mix.all(kind => kind.scores.is_empty() or (kind.mean() else 0) >= low) {
+      score >= low
+    }
+  } by {
+    points_are_bounded(mix, low)
+  }
+
+  claim every high: Int {
+    if result is some(score)
+        and mix.all(kind => kind.scores.is_empty() or (kind.mean() else 0) <= high) {
+      score <= high
+    }
+  } by {
+    points_are_bounded(mix, high)
+  }
+
   total_weight = reviewed_calls(mix)
   if total_weight == 0 { return none }
   rounded(mix.sum(kind => kind.calls * (kind.mean() else 0)), total_weight)
+}
+
+proof fn points_are_bounded(mix: [Evidence], bound: Int) {
+  spec weight = mix.sum(kind => if kind.scores.is_empty() { 0 } else { kind.calls })
+  spec points = mix.sum(kind => kind.calls * (kind.mean() else 0))
+  claim if mix.all(kind => kind.scores.is_empty() or (kind.mean() else 0) >= bound) {
+    points >= bound * weight
+  }
+
+  claim if mix.all(kind => kind.scores.is_empty() or (kind.mean() else 0) <= bound) {
+    points <= bound * weight
+  }
+
+  if not mix.is_empty() { points_are_bounded(mix[..mix.size - 1], bound) }
 }
 
 const min_reviews_of_type = 2
@@ -57,6 +90,12 @@ pub fn is_thin(mix: [Evidence], min_reviews: Int) -> Bool {
     if kind.scores.size <= 1 and kind.calls > 1 and 5 * kind.calls > mix.sum(each => each.calls) {
       result
     }
+  }
+
+  // Enough reviews, with at least two of every type, are never called thin.
+  claim if mix.sum(kind => kind.scores.size) >= min_reviews
+      and mix.all(kind => kind.scores.size >= 2) {
+    not result
   }
 
   uncovered = mix.sum(kind => {
