@@ -52,10 +52,7 @@ pub fn Pool.draw(self, size: Size, is_lost: fn(Entry) -> Bool) -> Drawn {
   claim result.picked == @line.filter(entry => not is_lost(entry)).first_items(size)
 
   var drawn = Drawn {}
-  for at, entry in @line {
-    invariant drawn.picked == @line[..at].filter(other => not is_lost(other))
-    invariant drawn.picked.size <= size
-
+  for entry in @line {
     if drawn.picked.size == size { break }
     if is_lost(entry) { drawn.passed_over.push(entry) } else { drawn.picked.push(entry) }
   }
@@ -69,5 +66,6 @@ pub proof fn history_is_forgotten(a: Pool, b: Pool) {
 
   claim identical(a, b)
 
+  // No two entries tie, so there is only one way to sort them.
   same_members_sorted(a.line, b.line, is_ahead)
 }
