@@ -2,9 +2,10 @@
 
 ## Open questions about the spec
 - **May a call with a complaint still be drawn at random?** It may. Taking such calls out would let a complaint change the sample, and would lift the scores of the agents who get the most complaints. A call that is both drawn and complained about gets two separate reviews, and only the random one is scored.
+- **May one reviewer get both of those reviews?** They may. The random review's row doesn't mention the complaint, but they could recognize the call. Preventing that would let a complaint decide who scores the agent.
 - **Is a recording that nobody reviewed in time "unavailable"?** No. It stays in the sample as missed, and the evidence is thinner. Replacing it would let a reviewer choose the sample by ignoring calls, and would favor the languages that have reviewers.
 - **May the worker's copy of a recording outlive the archive's?** No. Expiry is taken to be a retention policy, so the copy is deleted then, or sooner once it has been scored.
-- **How late may a call arrive?** Until the last recording of its week has expired. The week's scores are then final, and later news of it is refused. An endless stream needs some such end.
+- **How late may a call arrive?** Until the last recording of its week has expired. The week's scores are then final, and later news of it is refused. An endless stream needs some such end. A call that arrives after its own recording has expired counts in the mix, but is unavailable, so the sample is the same in any order only for calls that arrive before they expire.
 
 ## Rules that must always hold
 1. The same seed and calls give me the same final sample, whatever order they arrive in and however often they're repeated.
@@ -13,3 +14,17 @@
 4. A drawn call is replaced only if its recording can't be had, and then by the next in line.
 5. My score is weighted by the calls that I really took, and is marked when it rests on little.
 6. A crash or a power cut loses no call, complaint or review, and counts none twice.
+
+## Other rules
+- Two reports with one id are one call. The one that ended last gives the agent, type and language, and everyone named in either counts as having taken part.
+- A score is void, and the call is reviewed again, if a later report changes its agent, or shows that its reviewer took part or doesn't speak its language.
+- Ids and languages are 1 to 128 of `A-Z a-z 0-9 . _ - @`, beginning with a letter or a digit. Case is ignored for people and languages, but not for call ids or call types. Languages have to match whole, so `ar` isn't `ar-eg`.
+- A call belongs to the week in which it ended. One that ends more than a day from now is refused.
+- No recording is asked for within an hour of its call. The sample is fetched from six hours after its week ends, and a complaint's call without waiting for that. Those that expire first are fetched first.
+- A late call can displace a sampled one. That review then leaves its queue and doesn't count, unless the call returns to the sample.
+- A call goes to the eligible reviewer with the fewest waiting, counting the sample and complaints apart. If that reviewer leaves the list, it goes to another.
+- The first score for a review stands. One that comes after the recording has expired is accepted until the week is final.
+- A week's scores and draw aren't published until it's over.
+- All complaints about a call share one review. A complaint whose call never comes, or whose week is already final, is listed as unmatched for `retention_days`.
+- No week becomes final while a file in the inbox can't be read.
+- A desk refuses to start if `seed` or `calls_per_type` has changed, or its saved files are damaged. A mistake in reviewers.json while it runs leaves the last good list in force.
