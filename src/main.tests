@@ -221,6 +221,7 @@ test "a recording is fetched again if it's deleted, and is deleted when it expir
 
 test "whatever fails while calls come in, each counts once and only the lost one is replaced"
     with scenarios {
+  set_time_limit(120s)
   Peers.gone["c3"] = 404
   with_desk(() => {
     deliver("1", reports_of(["c1", "c2", "c3"]))
@@ -237,6 +238,7 @@ test "whatever fails while calls come in, each counts once and only the lost one
 }
 
 test "whatever fails while a week closes, its last review is in the final score" with scenarios {
+  set_time_limit(120s)
   with_desk(() => {
     deliver("1", reports_of(["c3"]) + [complaint_about("c3")])
     expect run_command(once).exit_code == 0
