@@ -1,4 +1,4 @@
-import ./helpers { call, hana, terms, tuesday }
+import ./helpers { call, hana, omar, terms, tuesday }
 
 test "a complaint that comes before its call is reviewed once the call arrives" {
   var complaints = Complaints.new(), known = Register.new("nile")
@@ -26,4 +26,20 @@ test "a complaint is dropped with its call, or when the call can no longer be of
   expect complaints.filed.keys() == ["c2"]
   complaints.advance(known, terms, terms.expiry(tuesday), [hana], Set())
   expect complaints.filed.is_empty()
+}
+
+test "a complaint's review is taken from someone who turns out to have taken part, or has left" {
+  var complaints = Complaints.new(), known = Register.new("nile")
+  on_disk = Set.of([call("c1").id])
+  _ = known.add(call("c1"))
+  complaints.file("c1", "rude", tuesday)
+  complaints.advance(known, terms, tuesday, [hana, omar], on_disk)
+  expect complaints.reviews.reviewer("c1") == hana
+
+  has_left = each(false, true)
+  if not has_left { _ = known.add(Call { ..call("c1"), others: ["hana"] }) }
+  roster: List<Reviewer> = if has_left { [omar] } else { [hana, omar] }
+  complaints.advance(known, terms, tuesday, roster, on_disk)
+  expect complaints.reviews.reviewer("c1") == omar
+  expect complaints.take_score("c1", "hana", 100) fails :not_assigned
 }

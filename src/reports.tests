@@ -1,3 +1,4 @@
+import ./config { Config }
 import ./helpers {
   at, call, complaint_about, hana, next_monday, omar, report_of, review_of, terms, tuesday,
 }
@@ -60,6 +61,20 @@ test "a week's sheets show the score, its working and the draw" {
     "amr,billing,c3,128cf6e1524f22ec,unavailable,,",
     "amr,مبيعات,c4,fca429ad652d03b0,missed,,",
   ]
+}
+
+test "min_reviews decides what's thin, whatever the size of the sample" {
+  (calls_per_type, min_reviews, evidence) = each((2, 3, "thin"), (3, 2, "enough"))
+  var state = Desk.new(Sample.new(Config { ..terms, calls_per_type, min_reviews }, tuesday))
+  ids: List<CallId> = ["c1", "c2"]
+  for id in ids { _ = state.apply(report_of(call(id)), tuesday) }
+  state.advance(:sample, next_monday, [hana], Set.of(ids))
+  for id in ids {
+    _ = state.apply(review_of(:sample, id, "hana", 80), next_monday)
+  }
+
+  expect rows_of(for_week(state, week, next_monday), "scores.csv")
+    == ["amr,80.00,{evidence},2,2,2,provisional"]
 }
 
 test "only the complaints are shown while the week is running" {

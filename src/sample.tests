@@ -88,3 +88,15 @@ test "a call from the distant past or the future is refused" {
     tuesday,
   ) fails :in_the_future
 }
+
+test "an earlier leg in a closed week still adds its people to a call that's open" {
+  first_leg = Call { ..call("c1"), ended: at("2027-01-09T23:58:00+02:00"), agent: "hana" }
+  last_leg = Call { ..call("c1"), ended: first_leg.ended + 5m }
+  closing = at("2027-02-09T00:00:00+02:00")
+  var sample = sample_of([])
+  _ = sample.add_call(last_leg, next_monday)
+  sample.close_expired_weeks(closing)
+
+  expect sample.is_closed(week) and sample.add_call(first_leg, closing)
+  expect sample.known.call("c1") == Call { ..last_leg, others: ["hana"] }
+}
