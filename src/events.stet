@@ -27,6 +27,12 @@ pub data ReviewReport { purpose: Purpose, call: CallId, reviewer: Name, score: S
 pub fn parse(line: [u8]) -> Event { json.decode_strict<Event>(line, ignores_unknown_names: true) }
 
 pub fn CallReport.call(self) -> Call {
+  claim result.id == @id and result.ended == @ended and result.call_type == @call_type.trim()
+  claim result.agent == @agent.lower_ascii() and result.language == @language.lower_ascii()
+
+  // Nobody whom the report names is dropped.
+  claim every name in @others { calls.took_part(name.lower_ascii(), result) }
+
   agent = calls.to_code(@agent)
   Call {
     id: @id,
