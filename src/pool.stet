@@ -8,6 +8,8 @@ pub data Entry { ticket: u64, call: CallId }
 
 // Anyone with the seed can check a ticket: it's the first 16 digits of the SHA-256 of "SEED:ID".
 pub fn entry_for(seed: Str, call: CallId) -> Entry {
+  claim result.call == call
+
   ticket = sha256.sha256("{seed}:{call}").be64(0) else panic("a hash has 32 bytes")
   Entry { ticket, call }
 }
