@@ -8,6 +8,7 @@ import ./track { Track }
 import ./weeks { Week }
 
 pub type Desk { pub readonly sample: Sample, pub readonly complaints: Complaints }
+  claim every method except [apply, forget] { identical(@sample.known, old @sample.known) }
 
 pub fn Desk.new(take sample: Sample, take complaints: Complaints = Complaints.new()) -> Desk {
   Desk { sample, complaints }
@@ -19,6 +20,14 @@ pub fn Desk.apply(edit self, event: Event, now: Moment) -> Call? {
   claim if event is :complaint(_) { identical(@sample, old @sample) }
   claim if event is :review(review) and review.purpose is :complaint {
     identical(@sample, old @sample)
+  }
+
+  // What's known of the calls is what all the accepted reports have said.
+  claim if fails or event is not :call(_) { identical(@sample.known, old @sample.known) }
+  claim every earlier: List<Call> {
+    if succeeds and event is :call(report) and (old @sample.known).sums_up(earlier) {
+      @sample.known.sums_up(earlier + [report.call()])
+    }
   }
 
   match event {

@@ -1,4 +1,6 @@
 // Every call of the weeks that are still open, sorted into pools.
+part proofs/register
+
 import ./calls { Call, CallId, CallType, StaffId }
 import ./pool { Entry, Pool }
 import ./weeks { Week }
@@ -42,6 +44,28 @@ pub type Register {
   }
   claim none_is_empty(@pools)
 
+// Says that the register knows just what these reports said: each call has the details of its
+// report that ended last, and everyone whom any of its reports named.
+pub spec fn Register.sums_up(self, reports: [Call]) -> Bool {
+  (every report in reports { @calls.get(report.id) is some(call) and covers(call, report) })
+    and every _, call in @calls { comes_from(call, reports) }
+}
+
+pub spec fn covers(call: Call, report: Call) -> Bool {
+  calls.outranks(call, report) and every person: StaffId {
+    if calls.took_part(person, report) { calls.took_part(person, call) }
+  }
+}
+
+spec fn comes_from(call: Call, reports: [Call]) -> Bool {
+  (any report in reports { report.id == call.id and calls.same_details(report, call) })
+    and every person: StaffId {
+      if calls.took_part(person, call) {
+        any report in reports { report.id == call.id and calls.took_part(person, report) }
+      }
+    }
+}
+
 spec fn none_is_empty(pools: Map<Stratum, Pool>) -> Bool {
   every _, members in pools { not members.line.is_empty() }
 }
@@ -50,7 +74,11 @@ spec fn stands_in(pools: Map<Stratum, Pool>, stratum: Stratum, entry: Entry) -> 
   pools.get(stratum) is some(members) and members.line.has(entry)
 }
 
-pub fn Register.new(seed: Str) -> Register { Register { seed } }
+pub fn Register.new(seed: Str) -> Register {
+  claim result.seed == seed and result.sums_up([])
+
+  Register { seed }
+}
 
 pub fn Register.call(self, id: CallId) -> read Call {
   @calls.get(id) else panic("the call is registered")
@@ -63,6 +91,12 @@ pub fn Register.merged(self, report: Call) -> Call {
 
 // Returns false if the report said nothing new.
 pub fn Register.add(edit self, report: Call) -> Bool {
+  claim every earlier: List<Call> {
+    if (old self).sums_up(earlier) { @sums_up(earlier + [report]) }
+  }
+
+  claim result or identical(@calls, old @calls)
+
   call = @merged(report)
   entry = pool.entry_for(@seed, call.id)
   if @calls.get(call.id) is some(known) {
@@ -118,6 +152,10 @@ pub fn Register.weeks(self) -> List<Week> {
 }
 
 pub fn Register.forget(edit self, week: Week) {
+  claim every reports: List<Call> {
+    if (old self).sums_up(reports) { @sums_up(reports.filter(report => @calls.has(report.id))) }
+  }
+
   // It forgets that week's calls, and leaves the others as they were.
   claim every id, call in @calls { (old @calls).get(id) == call }
   claim every id, call in old @calls {
@@ -143,31 +181,23 @@ fn remove_calls(edit known: Map<CallId, Call>, entries: [Entry]) {
   for entry in entries { _ = known.swap_remove(entry.call) }
 }
 
-// Two registers that know the same calls have the same line in every pool.
-pub proof fn calls_decide_the_pools(a: Register, b: Register, stratum: Stratum) {
-  require a.seed == b.seed, a.has_calls_of(b), b.has_calls_of(a)
+// The same seed and reports give the same calls, people and pools, in any order and with any
+// repeats.
+pub proof fn arrival_order_is_forgotten(a: Register, b: Register, sent: [Call], resent: [Call]) {
+  require a.seed == b.seed, a.sums_up(sent), b.sums_up(resent)
+  require every report in sent { resent.has(report) }
+  require every report in resent { sent.has(report) }
 
-  claim identical(a.pools.get(stratum), b.pools.get(stratum))
-
-  has_entries_of(a, b, stratum)
-  has_entries_of(b, a, stratum)
-  if a.pools.get(stratum) is some(first) { prove stands_in(a.pools, stratum, first.line[0]) }
-  if b.pools.get(stratum) is some(second) { prove stands_in(b.pools, stratum, second.line[0]) }
-  if a.pools.get(stratum) is some(first) and b.pools.get(stratum) is some(second) {
-    pool.history_is_forgotten(first, second)
+  claim every id, call in a.calls {
+    b.calls.get(id) is some(other) and calls.same_details(call, other) and every person: StaffId {
+      calls.took_part(person, call) == calls.took_part(person, other)
+    }
   }
-}
 
-pub spec fn Register.has_calls_of(self, other: Register) -> Bool {
-  every id, call in other.calls {
-    @calls.get(id) is some(own) and calls.same_details(own, call)
+  claim every stratum: Stratum { identical(a.pools.get(stratum), b.pools.get(stratum)) } by {
+    calls_decide_the_pools(a, b, stratum)
   }
-}
 
-proof fn has_entries_of(a: Register, b: Register, stratum: Stratum) {
-  require a.seed == b.seed, a.has_calls_of(b)
-
-  claim every entry: Entry {
-    if stands_in(b.pools, stratum, entry) { stands_in(a.pools, stratum, entry) }
-  }
+  knows_as_much(a, b, sent, resent)
+  knows_as_much(b, a, resent, sent)
 }

@@ -37,6 +37,15 @@ pub table CallRefusal | message: Str {
 
 // Returns false if the report said nothing new.
 pub fn Sample.add_call(edit self, report: Call, now: Moment) -> Bool {
+  // Any report of a call that's still open is taken, however early the leg that it's about.
+  spec is_open = report.ended >= old @open_from
+    or ((old @known).calls.get(report.id) is some(call) and call.ended >= old @open_from)
+  claim succeeds == (is_open and report.ended <= now + 24h)
+  claim if fails { identical(self, old self) }
+  claim every earlier: List<Call> {
+    if succeeds and (old @known).sums_up(earlier) { @known.sums_up(earlier + [report]) }
+  }
+
   if report.ended > now + 24h { fail CallRefusal.in_the_future }
   if @known.merged(report).ended < @open_from { fail CallRefusal.week_closed }
   @known.add(report)
