@@ -6,6 +6,7 @@
 - **Is a recording that nobody reviewed in time "unavailable"?** No. It stays in the sample as missed, and the evidence is thinner. Replacing it would let a reviewer choose the sample by ignoring calls, and would favor the languages that have reviewers.
 - **May the worker's copy of a recording outlive the archive's?** No. Expiry is taken to be a retention policy, so the copy is deleted then, or sooner once it has been scored.
 - **How late may a call arrive?** Until the last recording of its week has expired. The week's scores are then final, and later news of it is refused. An endless stream needs some such end. A call that arrives after its own recording has expired counts in the mix, but is unavailable, so the sample is the same in any order only for calls that arrive before they expire.
+- **Is the same score from the same reviewer, after theirs was made void, a new review or a repeat?** It's a repeat, and is refused, unless its line names the call's present `agent`. Otherwise a resent line, or a crash, would give one agent's score to another. The call goes to someone else if anyone may review it, so this only comes up for a sole reviewer.
 
 ## Rules that must always hold
 1. The same seed and calls give me the same final sample, whatever order they arrive in and however often they're repeated.
@@ -22,7 +23,7 @@
 - A call belongs to the week in which it ended. One that ends more than a day from now is refused.
 - No recording is asked for within an hour of its call. The sample is fetched from six hours after its week ends, and a complaint's call without waiting for that. Those that expire first are fetched first.
 - A late call can displace a sampled one. That review then leaves its queue and doesn't count, unless the call returns to the sample.
-- A call goes to the eligible reviewer with the fewest waiting, counting the sample and complaints apart. If that reviewer leaves the list, it goes to another.
+- A call goes to the eligible reviewer with the fewest waiting, counting the sample and complaints apart. Someone whose score for it is void comes last. If its reviewer leaves the list, it goes to another.
 - The first score for a review stands. One that comes after the recording has expired is accepted until the week is final.
 - A week's scores and draw aren't published until it's over.
 - All complaints about a call share one review. A complaint whose call never comes, or whose week is already final, is listed as unmatched for `retention_days`.

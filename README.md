@@ -64,7 +64,7 @@ cat desk/reports/*/scores.csv      # amr,82.50,enough,2,5,5,provisional
     {"type":"complaint","call":"c1","reason":"was cut off"}
     {"type":"review","purpose":"complaint","call":"c1","reviewer":"hana","score":40}
 
-`others` is every other member of staff who took part, by the ids that reviewers.json uses. A review's `purpose` is `sample` or `complaint`, as the queue says, and its score is a whole number from 0 to 100.
+`others` is every other member of staff who took part, by the ids that reviewers.json uses. A review's `purpose` is `sample` or `complaint`, as the queue says, and its score is a whole number from 0 to 100. It may also have the `agent` from the queue, which is only needed to give the same score again after a correction made it void.
 
 **The archive** is at ARCHIVE_URL, and is sent ARCHIVE_TOKEN as a bearer token if that's set. `GET /recordings/ID` returns a WAV file. A recording is unavailable if that's empty, or if the status is 404 or 410 while `GET /health` succeeds. Any other failure is tried again until the recording expires.
 

@@ -18,8 +18,15 @@ pub fn Stage.reviewer(self) -> read Reviewer? {
   }
 }
 
+// A score that no longer stands is remembered, since its line may be sent or read again.
+pub data VoidScore { reviewer: StaffId, score: Score }
+
 // A case is opened once the archive has given the call's recording, or said that it has none.
-pub type Case { pub readonly call: Call, pub readonly stage: Stage }
+pub type Case {
+  pub readonly call: Call,
+  pub readonly stage: Stage,
+  pub readonly void_scores: List<VoidScore> = [],
+}
   // Nobody reviews a call that they took part in, or one in a language that they don't speak.
   claim if @stage is :assigned(reviewer) | :scored(reviewer, _) {
     reviewer.id != @call.agent
@@ -35,7 +42,8 @@ pub fn Case.unavailable(call: Call) -> Case { Case { call, stage: :unavailable }
 // How many reviews someone has waiting, and how many they've been given in all.
 pub data Load { waiting: Int = 0, total: Int = 0 }
 
-// Gives a fetched call to the least busy of those who may review it.
+// Gives a fetched call to the least busy of those who may review it. Someone whose score for it is
+// void comes last, since the same score from them would look like a repeat.
 pub fn Case.assign(edit self, roster: [Reviewer], loads: Map<StaffId, Load>) {
   // A call is left waiting only if nobody on the roster may review it.
   claim if @stage is :fetched {
@@ -50,7 +58,8 @@ pub fn Case.assign(edit self, roster: [Reviewer], loads: Map<StaffId, Load>) {
   candidates = roster.filter(reviewer => reviewer.may_review(@call))
   chosen = candidates.min_by(reviewer => {
     load = loads.get(reviewer.id) else Load {}
-    (load.waiting, load.total, reviewer.id[..])
+    has_void_score = @void_scores.any(void => void.reviewer == reviewer.id)
+    (has_void_score, load.waiting, load.total, reviewer.id[..])
   })
 
   if chosen is some(reviewer) { @stage = :assigned(reviewer) }
@@ -61,6 +70,13 @@ pub fn Case.assign(edit self, roster: [Reviewer], loads: Map<StaffId, Load>) {
 pub fn Case.refresh(edit self, call: Call, roster: [Reviewer]) {
   claim @call == call
 
+  // A score either stands for the same agent, or is remembered as void.
+  claim every void in old @void_scores { @void_scores.has(void) }
+  claim if old @stage is :scored(reviewer, score) {
+    (@stage == old @stage and call.agent == old @call.agent)
+      or (@stage is :fetched and @void_scores.has(VoidScore { reviewer: reviewer.id, score }))
+  }
+
   still_stands = match @stage {
     :assigned(reviewer) => reviewer.may_review(call)
       and roster.any(listed => listed.id == reviewer.id and listed.may_review(call))
@@ -68,18 +84,32 @@ pub fn Case.refresh(edit self, call: Call, roster: [Reviewer]) {
     :fetched | :unavailable => true
   }
 
-  if not still_stands { @stage = :fetched }
+  if not still_stands {
+    if @stage is :scored(reviewer, score) {
+      @void_scores.push(VoidScore { reviewer: reviewer.id, score })
+    }
+
+    @stage = :fetched
+  }
+
   if @call != call { @call = call }
 }
 
 pub table ScoreRefusal | message: Str {
   not_assigned         | "that review isn't assigned to this reviewer"
   already_scored       | "that review already has another score"
+  made_void            | "that score is void; to give it again, name the call's agent"
 }
 
-// Sending the same score again is harmless, so that a batch can be replayed after a crash.
-pub fn Case.take_score(edit self, from: StaffId, score: Score) {
-  claim if old @stage is :assigned(reviewer) { succeeds == (reviewer.id == from) }
+// Sending the same score again is harmless, so that a batch can be replayed after a crash. So
+// one that was made void is taken for a repeat, unless it names the call's present `agent`.
+pub fn Case.take_score(edit self, from: StaffId, score: Score, agent: StaffId? = none) {
+  spec may_be_repeat =
+    agent != old @call.agent and (old @void_scores).has(VoidScore { reviewer: from, score })
+  claim if old @stage is :assigned(reviewer) {
+    succeeds == (reviewer.id == from and not may_be_repeat)
+  }
+
   claim if old @stage is :fetched | :unavailable { fails }
   claim if succeeds {
     @stage is :scored(reviewer, given) and reviewer.id == from and given == score
@@ -88,7 +118,11 @@ pub fn Case.take_score(edit self, from: StaffId, score: Score) {
   claim if fails or old @stage is :scored(_, _) { @stage == old @stage }
 
   match @stage {
-    :assigned(reviewer) if reviewer.id == from => @stage = :scored(reviewer, score)
+    :assigned(reviewer) if reviewer.id == from => {
+      is_void = @void_scores.has(VoidScore { reviewer: from, score })
+      if is_void and agent != @call.agent { fail ScoreRefusal.made_void }
+      @stage = :scored(reviewer, score)
+    }
     :scored(reviewer, given) if reviewer.id == from => {
       if given != score { fail ScoreRefusal.already_scored }
     }

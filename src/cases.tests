@@ -53,3 +53,30 @@ test "a score is void if its reviewer turns out to have taken part, or the agent
   case.refresh(correction, [hana])
   expect case.stage == :fetched
 }
+
+test "a score is void if its reviewer doesn't speak the corrected language" {
+  var case = assigned(call("c1"), [omar])
+  case.take_score("omar", 80)
+  case.refresh(Call { ..call("c1"), language: "en" }, [omar])
+  expect case.stage == :fetched
+}
+
+test "a void score can't be sent again, and its call goes to someone else if it can" {
+  var case = assigned(call("c1"), [hana])
+  case.take_score("hana", 80)
+  case.refresh(Call { ..call("c1"), agent: "dina" }, [hana])
+
+  var shared_out = copy case, loads = Map<StaffId, Load>()
+  loads["omar"] = Load { waiting: 9, total: 9 }
+  shared_out.assign([hana, omar], loads)
+  shared_out.take_score("omar", 80)
+
+  case.assign([hana], loads)
+  expect case.take_score("hana", 80) fails :made_void
+  expect case.take_score("hana", 80, agent: "amr") fails :made_void
+
+  var changed_mind = copy case
+  changed_mind.take_score("hana", 75)
+  case.take_score("hana", 80, agent: "dina")
+  expect case.stage == :scored(hana, 80)
+}

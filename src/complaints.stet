@@ -23,8 +23,14 @@ pub fn Complaints.file(edit self, id: CallId, reason: Str, now: Moment) {
   @filed.get_or_insert(id, Complaint { received: now }).reasons.push_unique(reason)
 }
 
-pub fn Complaints.take_score(edit self, id: CallId, from: StaffId, score: Score) {
-  @reviews.take_score(id, from, score)
+pub fn Complaints.take_score(
+  edit self,
+  id: CallId,
+  from: StaffId,
+  score: Score,
+  agent: StaffId? = none,
+) {
+  @reviews.take_score(id, from, score, agent)
 }
 
 pub fn Complaints.mark_unavailable(edit self, id: CallId, known: Register) {

@@ -37,9 +37,10 @@ pub fn Desk.apply(edit self, event: Event, now: Moment) -> Call? {
     :complaint(report) => @complaints.file(report.call, report.reason, now)
     :review(report) => {
       reviewer = calls.to_code(report.reviewer)
+      agent = report.agent.map(name => calls.to_code(name))
       match report.purpose {
-        :sample => @sample.take_score(report.call, reviewer, report.score)
-        :complaint => @complaints.take_score(report.call, reviewer, report.score)
+        :sample => @sample.take_score(report.call, reviewer, report.score, agent)
+        :complaint => @complaints.take_score(report.call, reviewer, report.score, agent)
       }
     }
   }

@@ -1,6 +1,7 @@
 import codec
 import random
 import sha256
+import ./calls { Name }
 import ./helpers { CallSketch, Several, at, complaint_about, report_of, review_of, terms }
 
 const now = at("2027-01-18T12:00:00+02:00")
@@ -25,7 +26,13 @@ fn Desk.work_through(edit self, purpose: Purpose, lost: [CallId]) {
     expect reviewer.id != call.agent and not call.others.has(reviewer.id)
     expect reviewer.languages.has(call.language)
     _ = @apply(
-      review_of(purpose, call.id, reviewer.id, if purpose is :sample { 90 } else { 0 }),
+      review_of(
+        purpose,
+        call.id,
+        reviewer.id,
+        if purpose is :sample { 90 } else { 0 },
+        Name(call.agent),
+      ),
       now,
     )
   }

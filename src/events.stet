@@ -21,7 +21,14 @@ pub data CallReport {
 }
 
 pub data ComplaintReport { call: CallId, reason: Text }
-pub data ReviewReport { purpose: Purpose, call: CallId, reviewer: Name, score: Score }
+
+pub data ReviewReport {
+  purpose: Purpose,
+  call: CallId,
+  reviewer: Name,
+  score: Score,
+  agent: Name? = none,  // This tells a new review from a repeat of one that was made void.
+}
 
 // Other fields are skipped, so that the phone system can send its records as they are.
 pub fn parse(line: [u8]) -> Event { json.decode_strict<Event>(line, ignores_unknown_names: true) }

@@ -60,6 +60,12 @@ pub fn complaint_about(id: CallId) -> Event {
   :complaint(ComplaintReport { call: id, reason: "rude" })
 }
 
-pub fn review_of(purpose: Purpose, id: CallId, reviewer: Name, score: Score) -> Event {
-  :review(ReviewReport { purpose, call: id, reviewer, score })
+pub fn review_of(
+  purpose: Purpose,
+  id: CallId,
+  reviewer: Name,
+  score: Score,
+  agent: Name? = none,
+) -> Event {
+  :review(ReviewReport { purpose, call: id, reviewer, score, agent })
 }

@@ -258,6 +258,24 @@ test "whatever fails while a week closes, its last review is in the final score"
   })
 }
 
+test "whatever fails, a score that a correction made void doesn't come back" with scenarios {
+  set_time_limit(120s)
+  with_desk(() => {
+    write_file("desk/reviewers.json", `[{"id":"hana","languages":["ar"]}]`)
+    deliver("1", reports_of(["c3"]))
+    expect run_command(once).exit_code == 0
+    deliver("2", [
+      review_of(:sample, "c3", "hana", 70),
+      report_of(Call { ..call("c3"), agent: "dina" }),
+    ])
+    _ = simulate(() => run_command(once))
+
+    go_to(next_monday + 1h)
+    expect run_command(once).exit_code == 0
+    expect scores() == "dina  thin 0 1 provisional" and queue("hana") == "sample c3"
+  })
+}
+
 test "send passes on each line once it's whole, and the last even with no newline" with scenarios {
   with_desk(() => {
     _ = start_command("run desk")

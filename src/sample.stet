@@ -51,8 +51,14 @@ pub fn Sample.add_call(edit self, report: Call, now: Moment) -> Bool {
   @known.add(report)
 }
 
-pub fn Sample.take_score(edit self, id: CallId, from: StaffId, score: Score) {
-  @reviews.take_score(id, from, score)
+pub fn Sample.take_score(
+  edit self,
+  id: CallId,
+  from: StaffId,
+  score: Score,
+  agent: StaffId? = none,
+) {
+  @reviews.take_score(id, from, score, agent)
 }
 
 pub fn Sample.mark_unavailable(edit self, id: CallId) {

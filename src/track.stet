@@ -32,9 +32,15 @@ pub fn Track.score(self, id: CallId) -> Score? {
   if (try @cases.get(id)).stage is :scored(_, score) { score } else { none }
 }
 
-pub fn Track.take_score(edit self, id: CallId, from: StaffId, score: Score) {
+pub fn Track.take_score(
+  edit self,
+  id: CallId,
+  from: StaffId,
+  score: Score,
+  agent: StaffId? = none,
+) {
   edit case = @cases.get(id) else fail ScoreRefusal.not_assigned
-  case.take_score(from, score)
+  case.take_score(from, score, agent)
 }
 
 // Notes that the archive doesn't have the recording, which no longer matters once it's scored.
