@@ -39,12 +39,24 @@ pub Case is Bytes
 pub fn Case.fetched(call: Call) -> Case { Case { call, stage: :fetched } }
 pub fn Case.unavailable(call: Call) -> Case { Case { call, stage: :unavailable } }
 
+// Says that whoever has this case waiting is still listed, and with the call's language.
+pub spec fn Case.fits(self, roster: [Reviewer]) -> Bool {
+  if @stage is :assigned(reviewer) {
+    any listed in roster {
+      listed.id == reviewer.id and listed.languages.has(@call.language)
+    }
+  }
+}
+
 // How many reviews someone has waiting, and how many they've been given in all.
 pub data Load { waiting: Int = 0, total: Int = 0 }
 
 // Gives a fetched call to the least busy of those who may review it. Someone whose score for it is
 // void comes last, since the same score from them would look like a repeat.
 pub fn Case.assign(edit self, roster: [Reviewer], loads: Map<StaffId, Load>) {
+  claim @call == old @call
+  claim if (old self).fits(roster) { @fits(roster) }
+
   // A call is left waiting only if nobody on the roster may review it.
   claim if @stage is :fetched {
     every reviewer in roster {
@@ -68,7 +80,7 @@ pub fn Case.assign(edit self, roster: [Reviewer], loads: Map<StaffId, Load>) {
 // Takes up what's now known of the call and the roster. A score stands after its reviewer has left,
 // but not if it was for another agent, or from someone who shouldn't have given it.
 pub fn Case.refresh(edit self, call: Call, roster: [Reviewer]) {
-  claim @call == call
+  claim @call == call and @fits(roster)
 
   // A score either stands for the same agent, or is remembered as void.
   claim every void in old @void_scores { @void_scores.has(void) }

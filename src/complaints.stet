@@ -47,6 +47,9 @@ pub fn Complaints.flagged(self, known: Register) -> List<Call> {
 
 // A complaint doesn't wait for the end of the week.
 pub fn Complaints.open_calls(self, known: Register, terms: Config, now: Moment) -> List<Call> {
+  claim known.has_all(result)
+  claim every call in result { @reviews.score(call.id) is none }
+
   @flagged(known).filter(call => {
     config.is_archived(call, now)
       and @reviews.status(call.id, terms.has_expired(call, now)).is_open()
@@ -61,6 +64,8 @@ pub fn Complaints.advance(
   roster: [Reviewer],
   on_disk: Set<CallId>,
 ) {
+  claim @reviews.is_current(known, roster)
+
   for id in @filed.keys() {
     if known.calls.has(id) { @filed[id].is_matched = true }
   }

@@ -67,6 +67,9 @@ pub fn Desk.advance(
 ) {
   claim if purpose is :complaint { identical(@sample, old @sample) }
 
+  claim if purpose is :sample { identical(@complaints, old @complaints) }
+  claim @reviews(purpose).is_current(@sample.known, roster)
+
   match purpose {
     :sample => @sample.advance(now, roster, on_disk)
     :complaint => @complaints.advance(@sample.known, @sample.config, now, roster, on_disk)
@@ -75,6 +78,9 @@ pub fn Desk.advance(
 
 // Returns the calls whose recordings are needed now, in the order that they expire.
 pub fn Desk.open_calls(self, purpose: Purpose, now: Moment) -> List<Call> {
+  claim @sample.known.has_all(result)
+  claim every call in result { @reviews(purpose).score(call.id) is none }
+
   match purpose {
     :sample => @sample.open_calls(now)
     :complaint => @complaints.open_calls(@sample.known, @sample.config, now)
@@ -88,8 +94,18 @@ pub fn Desk.reviews(self, purpose: Purpose) -> read Track {
   }
 }
 
+// An event can leave a case behind, until the next `advance` for its purpose.
+pub spec fn Desk.is_current(self, roster: [Reviewer]) -> Bool {
+  @sample.reviews.is_current(@sample.known, roster)
+    and @complaints.reviews.is_current(@sample.known, roster)
+}
+
 pub fn Desk.close_expired_weeks(edit self, now: Moment) { @sample.close_expired_weeks(now) }
 
 pub fn Desk.forget(edit self, week: Week) {
+  claim every roster: List<Reviewer> {
+    if (old self).is_current(roster) { @is_current(roster) }
+  }
+
   @sample.forget(week)  // allow(slow-guard): it runs once a week
 }

@@ -51,6 +51,10 @@ pub spec fn Register.sums_up(self, reports: [Call]) -> Bool {
     and every _, call in @calls { comes_from(call, reports) }
 }
 
+pub spec fn Register.has_all(self, some_calls: [Call]) -> Bool {
+  every call in some_calls { @calls.get(call.id) == call }
+}
+
 pub spec fn covers(call: Call, report: Call) -> Bool {
   calls.outranks(call, report) and every person: StaffId {
     if calls.took_part(person, report) { calls.took_part(person, call) }

@@ -34,12 +34,32 @@ const unassigned: Str = "_unassigned"
 
 // Returns a sheet for each reviewer, and one of the calls that none of them may review.
 pub fn queues(state: Desk, roster: [Reviewer], now: Moment) -> List<Sheet> {
+  proved require state.is_current(roster)
+
+  // Nobody's queue has a call that they took part in, or one in a language that they don't speak.
+  claim before sheet(owner, _, theirs) {
+    every row in theirs { may_be_shown(row, owner, state, roster) }
+  }
+
   var rows = Map<Text, List<Row>>()
   rows[unassigned] = []
-  for reviewer in roster { rows[reviewer.id] = [] }
+  for reviewer in roster {
+    invariant every _, theirs in rows { theirs.is_empty() }
+
+    rows[reviewer.id] = []
+  }
+
   for purpose in [Purpose.complaint, Purpose.sample] {
+    invariant every name, theirs in rows {
+      every shown in theirs { may_be_shown(shown, name, state, roster) }
+    }
+
     reviews = state.reviews(purpose)
     for call in state.open_calls(purpose, now) {
+      invariant every name, theirs in rows {
+        every shown in theirs { may_be_shown(shown, name, state, roster) }
+      }
+
       if not reviews.cases.has(call.id) { continue }
       owner: Text = if reviews.reviewer(call.id) is some(reviewer) {
         reviewer.id
@@ -47,7 +67,13 @@ pub fn queues(state: Desk, roster: [Reviewer], now: Moment) -> List<Sheet> {
         unassigned
       }
 
-      rows[owner].push(queue_row(state, purpose, call))
+      row = queue_row(state, purpose, call)
+      prove reviews.is_current(state.sample.known, roster)
+      prove state.sample.known.calls.get(call.id) == call
+      prove reviews.cases[call.id].call == call and reviews.cases[call.id].fits(roster)
+      prove reviews.cases[call.id].stage is not :scored(_, _)
+      prove may_be_shown(row, owner, state, roster)
+      rows[owner].push(row)
     }
   }
 
@@ -55,8 +81,20 @@ pub fn queues(state: Desk, roster: [Reviewer], now: Moment) -> List<Sheet> {
   rows.map((owner, theirs) => sheet(owner, header, theirs))
 }
 
+spec fn may_be_shown(row: Row, owner: Str, state: Desk, roster: [Reviewer]) -> Bool {
+  owner == unassigned or any id, call in state.sample.known.calls {
+    row.get(1) == id and any listed in roster {
+      listed.id == owner
+        and not calls.took_part(listed.id, call)
+        and listed.languages.has(call.language)
+    }
+  }
+}
+
 // A random review doesn't mention any complaint about its call, which could color the score.
 fn queue_row(state: Desk, purpose: Purpose, call: Call) -> Row {
+  claim result.get(1) == call.id
+
   [
     purpose.name,
     call.id,

@@ -87,6 +87,9 @@ pub fn Sample.selections(self, week: Week, now: Moment) -> List<Selection> {
 
 // Returns the sampled calls that are due and have yet to be scored, the oldest first.
 pub fn Sample.open_calls(self, now: Moment) -> List<Call> {
+  claim @known.has_all(result)
+  claim every call in result { @reviews.score(call.id) is none }
+
   var open = List<Call>()
   for week in @known.weeks() {
     for selection in @selections(week, now) {
@@ -102,6 +105,8 @@ pub fn Sample.open_calls(self, now: Moment) -> List<Call> {
 }
 
 pub fn Sample.advance(edit self, now: Moment, roster: [Reviewer], on_disk: Set<CallId>) {
+  claim @reviews.is_current(@known, roster)
+
   @reviews.refresh(@known, roster)
   @reviews.assign(@open_calls(now), on_disk, roster)
 }

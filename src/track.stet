@@ -11,6 +11,13 @@ pub Track is Bytes
 
 pub fn Track.new() -> Track { Track {} }
 
+// Says that each case has its call as it's known now, and waits for nobody who has left.
+pub spec fn Track.is_current(self, known: Register, roster: [Reviewer]) -> Bool {
+  every id, case in @cases {
+    if known.calls.get(id) is some(call) { case.call == call and case.fits(roster) }
+  }
+}
+
 // Where a chosen call stands. A `missed` call was fetched, but expired without a score.
 pub type Status = not_fetched | needs_reviewer | in_review | scored | missed | unavailable
 
@@ -50,13 +57,26 @@ pub fn Track.mark_unavailable(edit self, call: Call) {
 
 // Drops the cases of forgotten calls, and brings the rest up to date.
 pub fn Track.refresh(edit self, known: Register, roster: [Reviewer]) {
+  claim @is_current(known, roster)
+
   @cases.retain((id, _) => known.calls.has(id))
-  for id in @cases.keys() { @cases[id].refresh(known.call(id), roster) }
+  ids = @cases.keys()
+  for at, id in ids {
+    invariant every other, case in @cases {
+      ids[at..].has(other) or (known.calls.get(other) == case.call and case.fits(roster))
+    }
+
+    @cases[id].refresh(known.call(id), roster)
+  }
 }
 
 // Finds reviewers for the open calls whose recordings are on disk. `open` is all the calls that
 // are due for review and have yet to be scored.
 pub fn Track.assign(edit self, open: [Call], on_disk: Set<CallId>, roster: [Reviewer]) {
+  claim every known: Register {
+    if (old self).is_current(known, roster) and known.has_all(open) { @is_current(known, roster) }
+  }
+
   var loads = @loads(open)
   for call in open {
     if not on_disk.has(call.id) { continue }

@@ -120,7 +120,9 @@ fn Worker.take_fetches(edit self) -> Bool {
 fn Worker.round(edit self, batches: [Batch], retry_by: MonotonicTime) {
   now = Clock.now()
   on_disk = Map.of(Purpose.all, purpose => (purpose, @folders.on_disk(purpose)))
-  for purpose, ids in on_disk { @desk.advance(purpose, now, @roster.reviewers, ids) }
+  for purpose in Purpose.all {
+    @desk.advance(purpose, now, @roster.reviewers, on_disk[purpose])
+  }
 
   // Nothing leaves the inbox, and nobody is shown anything, until it's saved.
   @store.commit(@desk)
@@ -131,6 +133,8 @@ fn Worker.round(edit self, batches: [Batch], retry_by: MonotonicTime) {
 }
 
 fn Worker.finish_closed_weeks(edit self, now: Moment) {
+  claim if (old @desk).is_current(old @roster.reviewers) { @desk.is_current(@roster.reviewers) }
+
   for week in @store.weeks() {
     if not @desk.sample.is_closed(week) { continue }
     @folders.publish_week(week, reports.for_week(@desk, week, now))
@@ -141,6 +145,8 @@ fn Worker.finish_closed_weeks(edit self, now: Moment) {
 }
 
 fn Worker.publish(self, now: Moment) {
+  proved require @desk.is_current(@roster.reviewers)
+
   @folders.publish_queues(reports.queues(@desk, @roster.reviewers, now))
   @folders.publish_report(reports.unmatched_complaints(@desk))
   for week in @store.weeks() {
