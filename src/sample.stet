@@ -2,7 +2,7 @@
 import ./calls { Call, CallId, StaffId }
 import ./cases { Reviewer, Score }
 import ./config { Config }
-import ./pool { Drawn }
+import ./pool { Drawn, Entry }
 import ./register { Register, Stratum }
 import ./scores { Evidence }
 import ./track { Status, Track }
@@ -66,16 +66,52 @@ pub fn Sample.mark_unavailable(edit self, id: CallId) {
 }
 
 pub fn Sample.status(self, id: CallId, now: Moment) -> Status {
-  @reviews.status(id, @config.has_expired(@known.call(id), now))
+  claim (result is :unavailable) == @is_lost(id, now)
+  claim (result is :scored) == (@reviews.score(id) is not none)
+
+  has_expired = @known.calls.get(id) is some(call) and @config.has_expired(call, now)
+  @reviews.status(id, has_expired)
+}
+
+// A recording is lost if the archive said so, or if it expired before it was fetched.
+pub spec fn Sample.is_lost(self, id: CallId, now: Moment) -> Bool {
+  if @reviews.cases.get(id) is some(case) { return case.stage is :unavailable }
+  @known.calls.get(id) is some(call) and now >= call.ended + 24h * @config.retention_days
+}
+
+// A pool's sample is the front of its line, without the calls that are lost.
+pub spec fn Sample.picks(self, stratum: Stratum, now: Moment) -> [Entry] {
+  members = @known.pools.get(stratum) else return []
+  members.line.filter(entry => not @is_lost(entry.call, now)).first_items(@config.calls_per_type)
 }
 
 pub data Selection { stratum: Stratum, calls: Size, drawn: Drawn }
 
+pub spec fn Sample.is_right(self, selection: Selection, week: Week, now: Moment) -> Bool {
+  selection.stratum.week == week
+    and @known.pools.get(selection.stratum) is some(members)
+    and selection.calls == members.line.size
+    and selection.drawn.picked == @picks(selection.stratum, now)
+}
+
 // Returns what's drawn from each of a week's pools, by agent and then by call type. It's worked out
 // afresh each time, so it can't depend on what was drawn before.
 pub fn Sample.selections(self, week: Week, now: Moment) -> List<Selection> {
+  claim every selection in result { @is_right(selection, week, now) }
+
+  // Each of the week's pools is there once.
+  claim every stratum, _ in @known.pools {
+    if stratum.week == week { result.count(selection => selection.stratum == stratum) == 1 }
+  }
+
   var found = List<Selection>()
   for stratum, members in @known.pools {
+    invariant every selection in found { @is_right(selection, week, now) }
+    invariant every other, _ in @known.pools {
+      found.count(selection => selection.stratum == other)
+        == if other.week == week and not _rest.has(other) { 1 } else { 0 }
+    }
+
     if stratum.week != week { continue }
     drawn = members.draw(@config.calls_per_type, entry => @status(entry.call, now) is :unavailable)
     found.push(Selection { stratum, calls: members.line.size, drawn })
@@ -92,8 +128,14 @@ pub fn Sample.open_calls(self, now: Moment) -> List<Call> {
 
   var open = List<Call>()
   for week in @known.weeks() {
+    invariant every due in open { @reviews.score(due.id) is none }
+
     for selection in @selections(week, now) {
+      invariant every due in open { @reviews.score(due.id) is none }
+
       for entry in selection.drawn.picked {
+        invariant every due in open { @reviews.score(due.id) is none }
+
         call = @known.call(entry.call)
         if @status(call.id, now).is_open() and @config.is_sample_due(call, now) { open.push(call) }
       }
@@ -130,4 +172,37 @@ pub fn Sample.forget(edit self, week: Week) {
   require @is_closed(week)
 
   @known.forget(week)
+}
+
+// The same seed and reports give the same sample, if the same recordings are lost.
+pub proof fn same_calls_same_sample(
+  a: Sample,
+  b: Sample,
+  sent: [Call],
+  resent: [Call],
+  now: Moment,
+) {
+  require a.known.seed == b.known.seed, a.config.calls_per_type == b.config.calls_per_type
+  require a.known.sums_up(sent), b.known.sums_up(resent)
+  require every report in sent { resent.has(report) }
+  require every report in resent { sent.has(report) }
+  require every id: CallId { a.is_lost(id, now) == b.is_lost(id, now) }
+
+  claim every stratum: Stratum { a.picks(stratum, now) == b.picks(stratum, now) } by {
+    prove identical(a.known.pools.get(stratum), b.known.pools.get(stratum))
+    if a.known.pools.get(stratum) is some(members) { same_are_left(a, b, members.line, now) }
+  }
+
+  register.arrival_order_is_forgotten(a.known, b.known, sent, resent)
+}
+
+proof fn same_are_left(a: Sample, b: Sample, line: [Entry], now: Moment) {
+  require every entry in line { a.is_lost(entry.call, now) == b.is_lost(entry.call, now) }
+
+  claim identical(
+    line.filter(entry => not a.is_lost(entry.call, now)),
+    line.filter(entry => not b.is_lost(entry.call, now)),
+  )
+
+  if not line.is_empty() { same_are_left(a, b, line[..line.size - 1], now) }
 }
