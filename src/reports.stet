@@ -1,11 +1,11 @@
 // The sheets that people read: each reviewer's queue, and each week's results.
 import csv
-import ./calls { Call, CallId }
+import ./calls { Call, CallId, StaffId }
 import ./cases { Reviewer }
 import ./desk { Desk }
 import ./events { Purpose }
 import ./sample { Sample, Selection }
-import ./scores { Hundredths }
+import ./scores { Evidence, Hundredths }
 import ./weeks { Week }
 
 pub data Sheet { name: Text, text: Text }
@@ -114,6 +114,11 @@ fn reasons(state: Desk, id: CallId) -> Text {
 // A week's draw isn't shown until it's over, or an agent could tell that their next calls are
 // unlikely to be picked.
 pub fn for_week(state: Desk, week: Week, now: Moment) -> List<Sheet> {
+  // A published score rests on the agent's real calls, and the random reviews of those picked.
+  claim before scores_sheet(drawn, _, mixes) {
+    identical(drawn, state.sample) and state.sample.are_mixes(mixes, week, now)
+  }
+
   var sheets: List<Sheet> = [complaints_sheet(state, week, now)]
   if now >= weeks.end_of(week) { sheets.append(sample_sheets(state.sample, week, now)) }
   sheets
@@ -122,28 +127,48 @@ pub fn for_week(state: Desk, week: Week, now: Moment) -> List<Sheet> {
 fn sample_sheets(drawn: Sample, week: Week, now: Moment) -> List<Sheet> {
   selections = drawn.selections(week, now)
   [
-    scores_sheet(drawn, week, selections),
+    scores_sheet(drawn, week, drawn.mixes(week, now)),
     mix_sheet(drawn, selections),
     sample_sheet(drawn, selections, now),
   ]
 }
 
-fn scores_sheet(drawn: Sample, week: Week, selections: [Selection]) -> Sheet {
-  var rows = List<Row>()
-  for agents_own in selections.chunks_by(selection => copy selection.stratum.agent) {
-    mix = agents_own.map(selection => drawn.evidence(selection))
-    rows.push([
-      agents_own[0].stratum.agent,
-      decimal(scores.weighted_score(mix)),
-      if scores.is_thin(mix, drawn.config.min_reviews) { "thin" } else { "enough" },
-      "{mix.sum(kind => kind.scores.size)}",
-      "{mix.sum(kind => kind.calls)}",
-      "{scores.reviewed_calls(mix)}",
-      if drawn.is_closed(week) { "final" } else { "provisional" },
-    ])
+fn scores_sheet(drawn: Sample, week: Week, mixes: Map<StaffId, List<Evidence>>) -> Sheet {
+  // Each agent has one row, which begins with their weighted score and whether it's thin.
+  claim before sheet(_, _, rows) {
+    rows.size == mixes.size and every at, agent in mixes.entry_list() {
+      shows_score(rows[at], agent.key, agent.value, drawn.config.min_reviews)
+    }
   }
 
-  sheet("scores", "agent score evidence reviews calls calls_of_reviewed_types status", rows)
+  lines = mixes.map((agent, mix) => score_row(drawn, week, agent, mix))
+  sheet("scores", "agent score evidence reviews calls calls_of_reviewed_types status", lines)
+}
+
+spec fn shows_score(row: Row, agent: StaffId, mix: [Evidence], min_reviews: Int) -> Bool {
+  right_score(mix, min_reviews) is some((score, is_thin))
+    and row.get(0) == agent
+    and row.get(1) == score
+    and row.get(2) == if is_thin { "thin" } else { "enough" }
+}
+
+// Only claims call this. It's optional because a proof reads a call that panics as none.
+fn right_score(mix: [Evidence], min_reviews: Int) -> (Text, Bool)? {
+  (decimal(scores.weighted_score(mix)), scores.is_thin(mix, min_reviews))
+}
+
+fn score_row(drawn: Sample, week: Week, agent: StaffId, mix: [Evidence]) -> Row {
+  claim shows_score(result, agent, mix, drawn.config.min_reviews)
+
+  [
+    agent,
+    decimal(scores.weighted_score(mix)),
+    if scores.is_thin(mix, drawn.config.min_reviews) { "thin" } else { "enough" },
+    "{mix.sum(kind => kind.scores.size)}",
+    "{mix.sum(kind => kind.calls)}",
+    "{scores.reviewed_calls(mix)}",
+    if drawn.is_closed(week) { "final" } else { "provisional" },
+  ]
 }
 
 fn mix_sheet(drawn: Sample, selections: [Selection]) -> Sheet {

@@ -153,8 +153,72 @@ pub fn Sample.advance(edit self, now: Moment, roster: [Reviewer], on_disk: Set<C
   @reviews.assign(@open_calls(now), on_disk, roster)
 }
 
+pub spec fn Sample.scores_of(self, entries: [Entry]) -> [Score] {
+  entries.filter_map(entry => @reviews.score(entry.call))
+}
+
+// Says that each of the week's pools is in its agent's mix once, with all of its calls counted and
+// just the scores of those that are picked, and that the mixes have nothing else.
+pub spec fn Sample.are_mixes(
+  self,
+  mixes: Map<StaffId, List<Evidence>>,
+  week: Week,
+  now: Moment,
+) -> Bool {
+  @has_only_evidence(mixes, week, now) and every stratum, _ in @known.pools {
+    if stratum.week == week { times_in(mixes, stratum) == 1 }
+  }
+}
+
+spec fn times_in(mixes: Map<StaffId, List<Evidence>>, stratum: Stratum) -> Int {
+  mix = mixes.get(stratum.agent) else return 0
+  mix.count(kind => kind.call_type == stratum.call_type)
+}
+
+spec fn Sample.has_only_evidence(
+  self,
+  mixes: Map<StaffId, List<Evidence>>,
+  week: Week,
+  now: Moment,
+) -> Bool {
+  every agent, mix in mixes {
+    every kind in mix {
+      @is_evidence_of(kind, Stratum { week, agent, call_type: kind.call_type }, now)
+    }
+  }
+}
+
+spec fn Sample.is_evidence_of(self, kind: Evidence, stratum: Stratum, now: Moment) -> Bool {
+  @known.pools.get(stratum) is some(members)
+    and kind.calls == members.line.size
+    and kind.scores == @scores_of(@picks(stratum, now))
+}
+
+// Returns what each agent's score for the week rests on, in the order of their ids.
+pub fn Sample.mixes(self, week: Week, now: Moment) -> Map<StaffId, List<Evidence>> {
+  claim @are_mixes(result, week, now)
+
+  var found = Map<StaffId, List<Evidence>>()
+  selections = @selections(week, now)
+  for at, selection in selections {
+    invariant @has_only_evidence(found, week, now)
+    invariant every stratum, _ in @known.pools {
+      if stratum.week == week {
+        times_in(found, stratum) == selections[..at].count(done => done.stratum == stratum)
+      }
+    }
+
+    found.get_or_insert(selection.stratum.agent, []).push(@evidence(selection))
+  }
+
+  found
+}
+
 // Only the calls that are picked count, and not one that was reviewed and then displaced.
 pub fn Sample.evidence(self, selection: Selection) -> Evidence {
+  claim result.call_type == selection.stratum.call_type and result.calls == selection.calls
+  claim result.scores == @scores_of(selection.drawn.picked)
+
   Evidence {
     call_type: selection.stratum.call_type,
     calls: selection.calls,
