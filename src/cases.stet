@@ -56,6 +56,7 @@ pub data Load { waiting: Int = 0, total: Int = 0 }
 pub fn Case.assign(edit self, roster: [Reviewer], loads: Map<StaffId, Load>) {
   claim @call == old @call
   claim if (old self).fits(roster) { @fits(roster) }
+  claim @stage == old @stage or (old @stage is :fetched and @stage is :assigned(_))
 
   // A call is left waiting only if nobody on the roster may review it.
   claim if @stage is :fetched {
@@ -82,12 +83,16 @@ pub fn Case.assign(edit self, roster: [Reviewer], loads: Map<StaffId, Load>) {
 pub fn Case.refresh(edit self, call: Call, roster: [Reviewer]) {
   claim @call == call and @fits(roster)
 
+  claim @stage == old @stage or @stage is :fetched
+
   // A score either stands for the same agent, or is remembered as void.
   claim every void in old @void_scores { @void_scores.has(void) }
   claim if old @stage is :scored(reviewer, score) {
     (@stage == old @stage and call.agent == old @call.agent)
       or (@stage is :fetched and @void_scores.has(VoidScore { reviewer: reviewer.id, score }))
   }
+
+  claim if old @stage is :scored(_, _) and call == old @call { @stage == old @stage }
 
   still_stands = match @stage {
     :assigned(reviewer) => reviewer.may_review(call)

@@ -1,4 +1,6 @@
 // All of the worker's state, and every way in which it changes. It uses no files and no clock.
+part proofs/desk
+
 import ./calls { Call, CallId }
 import ./cases { Reviewer }
 import ./complaints { Complaints }
@@ -9,6 +11,7 @@ import ./weeks { Week }
 
 pub type Desk { pub readonly sample: Sample, pub readonly complaints: Complaints }
   claim every method except [apply, forget] { identical(@sample.known, old @sample.known) }
+  claim every method except [apply] { @sample.reviews.has_no_new_score(old @sample.reviews) }
 
 pub fn Desk.new(take sample: Sample, take complaints: Complaints = Complaints.new()) -> Desk {
   Desk { sample, complaints }
@@ -20,6 +23,15 @@ pub fn Desk.apply(edit self, event: Event, now: Moment) -> Call? {
   claim if event is :complaint(_) { identical(@sample, old @sample) }
   claim if event is :review(review) and review.purpose is :complaint {
     identical(@sample, old @sample)
+  }
+
+  // A sampled call's score comes only from a random review of that call.
+  claim every id: CallId {
+    if succeeds and event is :review(review) and review.purpose is :sample and review.call == id {
+      @sample.reviews.score(id) == review.score
+    } else {
+      @sample.reviews.score(id) == (old @sample.reviews).score(id)
+    }
   }
 
   // What's known of the calls is what all the accepted reports have said.

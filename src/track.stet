@@ -18,6 +18,11 @@ pub spec fn Track.is_current(self, known: Register, roster: [Reviewer]) -> Bool 
   }
 }
 
+// Says that no score has appeared or changed since `earlier`.
+pub spec fn Track.has_no_new_score(self, earlier: Track) -> Bool {
+  every id, _ in @cases { @score(id) is none or @score(id) == earlier.score(id) }
+}
+
 // Where a chosen call stands. A `missed` call was fetched, but expired without a score.
 pub type Status = not_fetched | needs_reviewer | in_review | scored | missed | unavailable
 
@@ -58,12 +63,27 @@ pub fn Track.mark_unavailable(edit self, call: Call) {
 // Drops the cases of forgotten calls, and brings the rest up to date.
 pub fn Track.refresh(edit self, known: Register, roster: [Reviewer]) {
   claim @is_current(known, roster)
+  claim @has_no_new_score(old self)
+
+  // A score is lost only if its call has been corrected or forgotten.
+  claim every id, case in old @cases {
+    if known.calls.get(id) == case.call { @score(id) == (old self).score(id) }
+  }
 
   @cases.retain((id, _) => known.calls.has(id))
   ids = @cases.keys()
   for at, id in ids {
     invariant every other, case in @cases {
       ids[at..].has(other) or (known.calls.get(other) == case.call and case.fits(roster))
+    }
+
+    invariant @has_no_new_score(old self)
+    invariant every other, case in old @cases {
+      if known.calls.get(other) == case.call {
+        @cases.get(other) is some(kept)
+          and kept.call == case.call
+          and @score(other) == (old self).score(other)
+      }
     }
 
     @cases[id].refresh(known.call(id), roster)
@@ -73,6 +93,7 @@ pub fn Track.refresh(edit self, known: Register, roster: [Reviewer]) {
 // Finds reviewers for the open calls whose recordings are on disk. `open` is all the calls that
 // are due for review and have yet to be scored.
 pub fn Track.assign(edit self, open: [Call], on_disk: Set<CallId>, roster: [Reviewer]) {
+  claim every id: CallId { @score(id) == (old self).score(id) }
   claim every known: Register {
     if (old self).is_current(known, roster) and known.has_all(open) { @is_current(known, roster) }
   }
