@@ -6,7 +6,7 @@ import ./cases { ScoreRefusal }
 import ./config { Config }
 import ./desk { Desk }
 import ./events { Purpose }
-import ./fetches { FetchBoard, Fetches, Outcome }
+import ./fetches { FetchBoard, Fetches, Finished, Outcome }
 import ./folders { Folders }
 import ./inbox { Batch, Inbox }
 import ./reports
@@ -31,6 +31,9 @@ type Worker {
 // Runs until the task is canceled, or with `once`, until there's nothing more to do for now.
 // Returns false if a fetch failed, or an inbox file is still unread.
 pub fn run(top: Path, terms: Config, source: Archive, once: Bool) -> Bool {
+  claim never uses Desk.mark_unavailable except [Worker.take_fetches]
+  claim never uses Inbox.remove except [Worker.round]
+
   places = Folders.open(top)
   var worker = Worker.open(top, terms, places)
   with Fetches = FetchBoard.new() {
@@ -44,6 +47,9 @@ pub fn run(top: Path, terms: Config, source: Archive, once: Bool) -> Bool {
 }
 
 fn fetch(source: Archive, places: Folders, purpose: Purpose, id: CallId) -> Outcome {
+  // A failure is never taken to mean that the recording is gone.
+  claim (result is :gone) == (Archive.fetch(id: id) returned false)
+
   was_found = source.fetch(id, places.recording(purpose, id)) catch e {
     if not tasks.is_canceled() { Log.line("{id}: couldn't fetch the recording for now: {e}") }
     return :failed
@@ -105,6 +111,13 @@ fn Worker.read_inbox(edit self) -> List<Batch> {
 
 // Returns true if any fetch has ended.
 fn Worker.take_fetches(edit self) -> Bool {
+  // A call is given up only for the purpose whose own fetch found that it's gone.
+  claim before Desk.mark_unavailable(_, purpose, id) {
+    any Fetches.take_finished() returned ended {
+      ended.has(Finished { purpose, id, outcome: :gone })
+    }
+  }
+
   finished = Fetches.take_finished()
   for done in finished {
     match done.outcome {
@@ -118,13 +131,20 @@ fn Worker.take_fetches(edit self) -> Bool {
 }
 
 fn Worker.round(edit self, batches: [Batch], retry_by: MonotonicTime) {
+  // Nothing leaves the inbox, and nobody is shown anything, until it's saved.
+  claim before Inbox.remove(_, _) { Store.commit returned _ }
+  claim before Folders.publish_queues(_, _) { Store.commit returned _ }
+  claim before Folders.publish_week(_, _, _) { Store.commit returned _ }
+
+  // A week's sheets count no review that a report so far has ruled out.
+  claim before reports.for_week(state, _, _) { state.is_current(old @roster.reviewers) }
+
   now = Clock.now()
   on_disk = Map.of(Purpose.all, purpose => (purpose, @folders.on_disk(purpose)))
   for purpose in Purpose.all {
     @desk.advance(purpose, now, @roster.reviewers, on_disk[purpose])
   }
 
-  // Nothing leaves the inbox, and nobody is shown anything, until it's saved.
   @store.commit(@desk)
   @inbox.remove(batches)
   @finish_closed_weeks(now)
@@ -134,6 +154,9 @@ fn Worker.round(edit self, batches: [Batch], retry_by: MonotonicTime) {
 
 fn Worker.finish_closed_weeks(edit self, now: Moment) {
   claim if (old @desk).is_current(old @roster.reviewers) { @desk.is_current(@roster.reviewers) }
+
+  // A week's calls are deleted only once its final sheets are out.
+  claim before Store.forget(_, closed) { Folders.publish_week(week: closed) returned _ }
 
   for week in @store.weeks() {
     if not @desk.sample.is_closed(week) { continue }
