@@ -43,3 +43,19 @@ test "a complaint's review is taken from someone who turns out to have taken par
   expect complaints.reviews.reviewer("c1") == omar
   expect complaints.take_score("c1", "hana", 100) fails :not_assigned
 }
+
+test "complaints are open from an hour after their calls until those expire, the oldest first" {
+  var complaints = Complaints.new(), known = Register.new("nile")
+  older = call("c2")
+  newer = Call { ..call("c1"), ended: older.ended + 10m }
+  for flagged in [newer, older] {
+    _ = known.add(flagged)
+    complaints.file(flagged.id, "rude", newer.ended)
+  }
+
+  expiry = older.ended + 720h
+  expect complaints.open_calls(known, terms, older.ended + 1h - 1ms).is_empty()
+  expect complaints.open_calls(known, terms, older.ended + 1h) == [older]
+  expect complaints.open_calls(known, terms, expiry - 1ms) == [older, newer]
+  expect complaints.open_calls(known, terms, expiry) == [newer]
+}

@@ -2,8 +2,8 @@
 import json
 import tasks
 import server/scenarios {
-  CommandResult, FakeResponse, PeerRequest, Peers, checkpoint, move_clock, peer_address, power_loss,
-  read_file, remove_file, run_command, set_peer, start_command, wait, write_file,
+  CommandResult, FakeResponse, PeerRequest, Peers, checkpoint, main_host, move_clock, peer_address,
+  power_loss, read_file, remove_file, run_command, set_peer, start_command, wait, write_file,
 }
 import ./calls { Call, CallId }
 import ./events { Event }
@@ -125,6 +125,32 @@ test "a mistake in the setup is explained" with scenarios {
   })
 }
 
+test "each refused line is set aside with its reason, and the rest are taken" with scenarios {
+  with_desk(() => {
+    events = [review_of(:sample, "c3", "hana", 70), report_of(call("c3"))]
+    write_file("desk/inbox/1.jsonl", "\{\"type\":\"chat\"}\n" + lines_of(events))
+    expect run_command(once).stderr.contains("refused 2 of")
+    expect read_file("desk/rejected/2027-01-11.log") is some(log)
+      and log.contains("1.jsonl:1: ")
+      and log.contains("1.jsonl:2: that review isn't assigned")
+    expect sampled() == "c3 in_review"
+  })
+}
+
+test "a week stays open while an inbox file can't be read" with scenarios {
+  with_desk(() => {
+    deliver("1", reports_of(["c3"]))
+    expect run_command(once).exit_code == 0
+    deliver("2", [review_of(:sample, "c3", "hana", 70)])
+    main_host().edit_disk((edit disk) => disk.denied = ["desk/inbox/2.jsonl"])
+    go_to(closing)
+    expect run_command(once).exit_code == 3 and scores() == "amr  thin 0 1 provisional"
+
+    main_host().edit_disk((edit disk) => disk.denied = [])
+    expect run_command(once).exit_code == 0 and scores() == "amr 70.00 thin 1 1 final"
+  })
+}
+
 test "a week from its calls to its score, with a lost recording and a complaint" with scenarios {
   Peers.gone["c3"] = each(404, 410, 200)  // The last is an empty recording.
   with_desk(() => {
@@ -143,6 +169,26 @@ test "a week from its calls to its score, with a lost recording and a complaint"
     expect scores() == "amr 82.50 enough 2 5 provisional" and queue("hana") == ""
     expect recording("sample/c5") is none and recording("complaint/c4") is none
     expect Peers.asked.sorted() == ["c1", "c3", "c4", "c5"]
+  })
+}
+
+test "a recording that's lost when a complaint asks for it stays in the sample" with scenarios {
+  with_desk(() => {
+    deliver("1", reports_of(["c3", "c5", "c1"]))
+    expect run_command(once).exit_code == 0
+    Peers.gone["c3"] = 404
+    deliver("2", [complaint_about("c3")])
+    expect run_command(once).exit_code == 0
+    expect sheet("reports/2027-01-03/complaints", [2, 4]) == "c3 unavailable"
+    expect sampled() == "c3 in_review; c5 in_review"
+  })
+}
+
+test "an empty file isn't taken for a recording" with scenarios {
+  with_desk(() => {
+    write_file("desk/recordings/sample/c3.wav", "")
+    deliver("1", reports_of(["c3"]))
+    expect run_command(once).exit_code == 0 and recording("sample/c3") == "c3"
   })
 }
 
@@ -255,6 +301,23 @@ test "whatever fails while a week closes, its last review is in the final score"
     expect run_command(once).exit_code == 0
     expect read_file("desk/saved/calls/2027-01-03.jsonl") is none and recording("sample/c3") is none
     expect sheet("reports/unmatched-complaints", [0]) == ""
+  })
+}
+
+test "whatever fails while a week closes, a score that was shown as final never changes"
+    with scenarios {
+  set_time_limit(120s)
+  with_desk(() => {
+    deliver("1", reports_of(["c3"]))
+    expect run_command(once).exit_code == 0
+    go_to(closing)
+    _ = simulate(() => run_command(once))
+    shown = scores()
+
+    go_to(closing + 1h)
+    deliver("2", [review_of(:sample, "c3", "hana", 70)])
+    expect run_command(once).exit_code == 0
+    expect scores().ends_with("final") and (shown.ends_with("provisional") or scores() == shown)
   })
 }
 

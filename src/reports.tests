@@ -78,8 +78,20 @@ test "min_reviews decides what's thin, whatever the size of the sample" {
 }
 
 test "only the complaints are shown while the week is running" {
-  expect for_week(busy_desk(), week, tuesday).map(each_sheet => each_sheet.name)
-    == ["complaints.csv"]
+  now = each(tuesday, at("2027-01-09T23:59:59+02:00"))
+  expect for_week(busy_desk(), week, now).map(each_sheet => each_sheet.name) == ["complaints.csv"]
+}
+
+test "a complaint is in its call's week alone, and is missed once the recording expires" {
+  state = busy_desk()
+  expiry = call("c1").ended + 720h
+  expect rows_of(for_week(state, week, expiry), "complaints.csv")
+    == ["amr,billing,c1,rude,missed,hana,"]
+  expect rows_of(for_week(state, weeks.week_of(next_monday), expiry), "complaints.csv").is_empty()
+}
+
+test "every score is written with its two places" {
+  for units in 0..=10_000 { expect decimal(units) == (F64(units) / 100.0).to_fixed(2) }
 }
 
 test "a complaint with no call is listed" {

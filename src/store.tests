@@ -47,6 +47,14 @@ test "damage is reported, and never taken for an empty desk" {
   expect reopened() fails Unusable.damaged(_)
 }
 
+test "a log that's cut short while the store is open isn't added to" {
+  _ = save([call("c1")])
+  var (store, state) = open("saved", terms, tuesday)
+  Fs.files[log].truncate(10)
+  store.stage(call("c2"))
+  expect store.commit(state) fails Unusable.damaged(_)
+}
+
 test "the draw can't be changed once it has begun" {
   _ = reopened()
   changed = each(Config { ..terms, seed: "other" }, Config { ..terms, calls_per_type: 3 })
