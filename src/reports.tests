@@ -1,6 +1,8 @@
+import ./calls { Name }
 import ./config { Config }
 import ./helpers {
-  at, call, complaint_about, hana, next_monday, omar, report_of, review_of, terms, tuesday,
+  CallSketch, Few, Several, at, call, complaint_about, hana, next_monday, omar, report_of,
+  review_of, terms, tuesday,
 }
 
 const week = weeks.week_of(tuesday)
@@ -101,4 +103,95 @@ test "a complaint with no call is listed" {
 
 test "a customer's words can't run as a formula" {
   expect sheet("x", "complaint", [["=1+1"]]).text.contains("'=1+1")
+}
+
+type Step = report(CallSketch) | complain(Several) | review_next(Few) | join_or_leave(Few)
+type Steps = List<Step> where it.size <= 40
+
+// Every generated call is due by now.
+const later = at("2027-01-18T12:00:00+02:00")
+
+// These reviewers also take the generated calls.
+fn staff(number: Few) -> Reviewer {
+  Reviewer { id: "staff{number}", languages: if number == 1 { ["ar"] } else { ["ar", "en"] } }
+}
+
+fn cells_of(sheets: [Sheet], name: Str) -> List<Row> {
+  rows_of(sheets, name).map(line => line.split(',').map(cell => copy cell))
+}
+
+// Judges by the reports as they were sent, and not by what the desk made of them.
+fn is_eligible(person: Reviewer, id: Str, sent: [Call]) -> Bool {
+  legs = sent.filter(leg => leg.id == id)
+  last = legs.max_by(leg => "{leg.ended} {leg.agent} {leg.call_type} {leg.language}")
+  legs.all(leg => leg.agent != person.id and not leg.others.has(person.id))
+    and last is some(leg)
+    and person.languages.has(leg.language)
+}
+
+// Each chosen call that has no score is in one queue, and no score is from someone who took part.
+fn check_sheets(state: Desk, roster: [Reviewer], sent: [Call]) {
+  queued = queues(state, roster, later)
+  var waiting = List<Text>(), unscored = List<Text>()
+  for person in roster {
+    for row in cells_of(queued, "{person.id}.csv") {
+      expect is_eligible(person, row[1], sent)
+      waiting.push("{row[0]} {row[1]}")
+    }
+  }
+
+  for row in cells_of(queued, "_unassigned.csv") {
+    expect not roster.any(person => is_eligible(person, row[1], sent))
+    waiting.push("{row[0]} {row[1]}")
+  }
+
+  for each_week in [week, weeks.week_of(next_monday)] {
+    sheets = for_week(state, each_week, later)
+    expect cells_of(sheets, "mix.csv").map(row => copy row[..2]).is_sorted()
+    for (purpose, name) in [("sample", "sample.csv"), ("complaint", "complaints.csv")] {
+      for row in cells_of(sheets, name) {
+        if row[4] != "scored" { unscored.push("{purpose} {row[2]}") }
+        for person in [staff(0), staff(1), staff(2)] {
+          if row[5] == person.id { expect is_eligible(person, row[2], sent) }
+        }
+      }
+    }
+  }
+
+  expect waiting.sorted() == unscored.sorted()
+}
+
+test "the sheets follow every correction, complaint, review and change of reviewers" (
+  steps: Steps,
+) {
+  var state = Desk.new(Sample.new(terms, later)), sent = List<Call>()
+  var roster: List<Reviewer> = [staff(0), staff(1)]
+  for step in steps {
+    match step {
+      :report(sketch) => {
+        // With few ids, most reports are corrections.
+        leg = Call { ..sketch.call(), id: "c{sketch.number % 4}" }
+        _ = state.apply(report_of(leg), later)
+        sent.push(leg)
+      }
+      :complain(number) => _ = state.apply(complaint_about("c{number % 4}"), later)
+      :review_next(number) => if roster.has(staff(number)) {
+        for row in cells_of(queues(state, roster, later), "staff{number}.csv").first_items(1) {
+          purpose = Purpose.from_name(row[0]) else panic("not a purpose")
+          _ = state.apply(review_of(purpose, row[1], "staff{number}", 50, Name(row[2])), later)
+        }
+      }
+      :join_or_leave(number) => if roster.find(staff(number)) is some(place) {
+        _ = roster.remove(place)
+      } else {
+        roster.push(staff(number))
+      }
+    }
+
+    for purpose in Purpose.all {
+      state.advance(purpose, later, roster, Set.of(sent.map(leg => leg.id)))
+    }
+
+    check_sheets(state, roster, sent)
+  }
 }

@@ -100,3 +100,17 @@ test "an earlier leg in a closed week still adds its people to a call that's ope
   expect sample.is_closed(week) and sample.add_call(first_leg, closing)
   expect sample.known.call("c1") == Call { ..last_leg, others: ["hana"] }
 }
+
+// NOTES.md has this as an open question.
+test "a replacement that has expired can be used only if it was fetched before it was displaced" {
+  hurried = Config { ..terms, calls_per_type: 1, retention_days: 5, review_days: 1 }
+  winner = Call { ..call("c3"), ended: tuesday }
+  is_late = each(false, true)
+  var sample = sample_of(["c5"], hurried)
+  if not is_late { _ = sample.add_call(winner, tuesday) }
+  sample.fetch_all(call("c5").ended + 96h)
+  _ = sample.add_call(winner, call("c5").ended + 97h)
+
+  sample.mark_unavailable("c3")
+  expect sample.picked(winner.ended + 96h) == if is_late { "c5" } else { "" }
+}
