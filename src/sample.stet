@@ -131,11 +131,7 @@ pub fn Sample.open_calls(self, now: Moment) -> List<Call> {
     invariant every due in open { @reviews.score(due.id) is none }
 
     for selection in @selections(week, now) {
-      invariant every due in open { @reviews.score(due.id) is none }
-
       for entry in selection.drawn.picked {
-        invariant every due in open { @reviews.score(due.id) is none }
-
         call = @known.call(entry.call)
         if @status(call.id, now).is_open() and @config.is_sample_due(call, now) { open.push(call) }
       }
@@ -253,7 +249,6 @@ pub proof fn same_calls_same_sample(
   require every id: CallId { a.is_lost(id, now) == b.is_lost(id, now) }
 
   claim every stratum: Stratum { a.picks(stratum, now) == b.picks(stratum, now) } by {
-    prove identical(a.known.pools.get(stratum), b.known.pools.get(stratum))
     if a.known.pools.get(stratum) is some(members) { same_are_left(a, b, members.line, now) }
   }
 
