@@ -12,6 +12,9 @@ import ./weeks { Week }
 pub type Desk { pub readonly sample: Sample, pub readonly complaints: Complaints }
   claim every method except [apply, forget] { identical(@sample.known, old @sample.known) }
   claim every method except [apply] { @sample.reviews.has_no_new_score(old @sample.reviews) }
+  claim every method except [mark_unavailable] {
+    @sample.reviews.has_no_new_loss(old @sample.reviews)
+  }
 
 pub fn Desk.new(take sample: Sample, take complaints: Complaints = Complaints.new()) -> Desk {
   Desk { sample, complaints }
@@ -42,6 +45,12 @@ pub fn Desk.apply(edit self, event: Event, now: Moment) -> Call? {
     }
   }
 
+  // No change to a call goes unsaved.
+  claim if succeeds and result is none { identical(@sample.known.calls, old @sample.known.calls) }
+  claim if succeeds and result is some(changed) {
+    event is :call(report) and @sample.known.calls.get(report.id) == changed
+  }
+
   match event {
     :call(report) => if @sample.add_call(report.call(), now) {
       return @sample.known.call(report.id)
@@ -62,6 +71,9 @@ pub fn Desk.apply(edit self, event: Event, now: Moment) -> Call? {
 
 pub fn Desk.mark_unavailable(edit self, purpose: Purpose, id: CallId) {
   claim if purpose is :complaint { identical(@sample, old @sample) }
+  claim every other: CallId {
+    other == id or @sample.reviews.cases.get(other) == (old @sample.reviews).cases.get(other)
+  }
 
   match purpose {
     :sample => @sample.mark_unavailable(id)

@@ -42,6 +42,7 @@ pub fn Sample.add_call(edit self, report: Call, now: Moment) -> Bool {
     or ((old @known).calls.get(report.id) is some(call) and call.ended >= old @open_from)
   claim succeeds == (is_open and report.ended <= now + 24h)
   claim if fails { identical(self, old self) }
+  claim if succeeds and not result { identical(@known.calls, old @known.calls) }
   claim every earlier: List<Call> {
     if succeeds and (old @known).sums_up(earlier) { @known.sums_up(earlier + [report]) }
   }

@@ -23,6 +23,16 @@ pub spec fn Track.has_no_new_score(self, earlier: Track) -> Bool {
   every id, _ in @cases { @score(id) is none or @score(id) == earlier.score(id) }
 }
 
+pub spec fn Track.is_given_up(self, id: CallId) -> Bool {
+  @cases.get(id) is some(case) and case.stage is :unavailable
+}
+
+pub spec fn Track.has_no_new_loss(self, earlier: Track) -> Bool {
+  every id, _ in @cases {
+    if @is_given_up(id) { earlier.is_given_up(id) }
+  }
+}
+
 // Where a chosen call stands. A `missed` call was fetched, but expired without a score.
 pub type Status = not_fetched | needs_reviewer | in_review | scored | missed | unavailable
 
@@ -63,7 +73,7 @@ pub fn Track.mark_unavailable(edit self, call: Call) {
 // Drops the cases of forgotten calls, and brings the rest up to date.
 pub fn Track.refresh(edit self, known: Register, roster: [Reviewer]) {
   claim @is_current(known, roster)
-  claim @has_no_new_score(old self)
+  claim @has_no_new_score(old self) and @has_no_new_loss(old self)
 
   // A score is lost only if its call has been corrected or forgotten.
   claim every id, case in old @cases {
@@ -77,7 +87,7 @@ pub fn Track.refresh(edit self, known: Register, roster: [Reviewer]) {
       ids[at..].has(other) or (known.calls.get(other) == case.call and case.fits(roster))
     }
 
-    invariant @has_no_new_score(old self)
+    invariant @has_no_new_score(old self) and @has_no_new_loss(old self)
     invariant every other, case in old @cases {
       if known.calls.get(other) == case.call {
         @cases.get(other) is some(kept)
@@ -94,6 +104,7 @@ pub fn Track.refresh(edit self, known: Register, roster: [Reviewer]) {
 // are due for review and have yet to be scored.
 pub fn Track.assign(edit self, open: [Call], on_disk: Set<CallId>, roster: [Reviewer]) {
   claim every id: CallId { @score(id) == (old self).score(id) }
+  claim @has_no_new_loss(old self)
   claim every known: Register {
     if (old self).is_current(known, roster) and known.has_all(open) { @is_current(known, roster) }
   }
