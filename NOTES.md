@@ -7,7 +7,7 @@
 - **May the worker's copy of a recording outlive the archive's?** No. Expiry is taken to be a retention policy, so the copy is deleted then, or sooner once it has been scored.
 - **How late may a call arrive?** Until the last recording of its week has expired. The week's scores are then final, and later news of it is refused. An endless stream needs some such end. A call that arrives after its own recording has expired counts in the mix, but is unavailable, so the sample is the same in any order only for calls that arrive before they expire.
 - **Should the next calls in line be fetched ahead, in case they're needed?** They aren't, so the order of arrival can still matter in one case. If a drawn call proves unavailable only after the next in line has expired, that one is passed over, unless it was fetched earlier because the drawn call arrived late. It takes a `retention_days` of 7 or less, or an archive that keeps failing until recordings expire.
-- **Can the legs of one call end days apart, in different weeks?** They're assumed not to. A report is kept only while its call's week is open. So if one leg's week is final before a later leg is first reported, the people whom only the earlier leg named aren't known to have taken part.
+- **Can a call's last leg be reported after an earlier leg's week is final?** It's assumed not to be. A report is kept only while its call's week is open. So in that case, the people whom only the earlier leg named aren't known to have taken part.
 - **Is the same score from the same reviewer, after theirs was made void, a new review or a repeat?** It's a repeat, and is refused, unless its line names the call's present `agent`. Otherwise a resent line, or a crash, would give one agent's score to another. The call goes to someone else if anyone may review it, so this only comes up for a sole reviewer.
 
 ## Rules that must always hold
