@@ -33,6 +33,9 @@ pub type Case {
       and not @call.others.has(reviewer.id)
       and reviewer.languages.has(@call.language)
   }
+  claim every method {
+    every void in old @void_scores { @void_scores.has(void) }
+  }
 
 pub Case is Bytes
 
@@ -86,7 +89,6 @@ pub fn Case.refresh(edit self, call: Call, roster: [Reviewer]) {
   claim @stage == old @stage or @stage is :fetched
 
   // A score either stands for the same agent, or is remembered as void.
-  claim every void in old @void_scores { @void_scores.has(void) }
   claim if old @stage is :scored(reviewer, score) {
     (@stage == old @stage and call.agent == old @call.agent)
       or (@stage is :fetched and @void_scores.has(VoidScore { reviewer: reviewer.id, score }))
