@@ -250,6 +250,22 @@ test "a review moves when its reviewer leaves or turns out to have taken part" w
   })
 }
 
+test "a review of one agent isn't given to another, when a correction overtakes it" with scenarios {
+  with_desk(() => {
+    deliver("1", reports_of(["c3"]))
+    expect run_command(once).exit_code == 0
+    deliver("2", [report_of(Call { ..call("c3"), agent: "dina" })])
+    expect run_command(once).exit_code == 0
+
+    deliver("3", [review_of(:sample, "c3", "hana", 10, agent: "amr")])
+    expect run_command(once).exit_code == 0
+    expect scores() == "dina  thin 0 1 provisional" and queue("hana") == "sample c3"
+
+    deliver("4", [review_of(:sample, "c3", "hana", 90, agent: "Dina")])
+    expect run_command(once) == CommandResult {} and scores() == "dina 90.00 thin 1 1 provisional"
+  })
+}
+
 test "a recording is fetched again if it's deleted, and is deleted when it expires" with scenarios {
   with_desk(() => {
     deliver("1", reports_of(["c3"]))
