@@ -37,6 +37,12 @@ pub fn Desk.apply(edit self, event: Event, now: Moment) -> Call? {
     }
   }
 
+  // A review that names an agent is never taken as another agent's.
+  claim if succeeds and event is :review(review) and review.agent is some(name) {
+    @reviews(review.purpose).cases.get(review.call) is some(case)
+      and case.call.agent == name.lower_ascii()
+  }
+
   // What's known of the calls is what all the accepted reports have said.
   claim if fails or event is not :call(_) { identical(@sample.known, old @sample.known) }
   claim every earlier: List<Call> {
