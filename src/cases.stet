@@ -117,29 +117,31 @@ pub fn Case.refresh(edit self, call: Call, roster: [Reviewer]) {
 pub table ScoreRefusal | message: Str {
   not_assigned         | "that review isn't assigned to this reviewer"
   already_scored       | "that review already has another score"
+  other_agent          | "that review is of someone who isn't the call's agent"
   made_void            | "that score is void; to give it again, name the call's agent"
 }
 
 // Sending the same score again is harmless, so that a batch can be replayed after a crash. So
 // one that was made void is taken for a repeat, unless it names the call's present `agent`.
 pub fn Case.take_score(edit self, from: StaffId, score: Score, agent: StaffId? = none) {
-  spec may_be_repeat =
-    agent != old @call.agent and (old @void_scores).has(VoidScore { reviewer: from, score })
+  spec is_of_another = agent is some(named) and named != old @call.agent
+  spec may_be_repeat = agent is none and (old @void_scores).has(VoidScore { reviewer: from, score })
   claim if old @stage is :assigned(reviewer) {
-    succeeds == (reviewer.id == from and not may_be_repeat)
+    succeeds == (reviewer.id == from and not is_of_another and not may_be_repeat)
   }
 
-  claim if old @stage is :fetched | :unavailable { fails }
+  claim if is_of_another or old @stage is :fetched | :unavailable { fails }
   claim if succeeds {
     @stage is :scored(reviewer, given) and reviewer.id == from and given == score
   }
 
   claim if fails or old @stage is :scored(_, _) { @stage == old @stage }
 
+  if agent is some(named) and named != @call.agent { fail ScoreRefusal.other_agent }
   match @stage {
     :assigned(reviewer) if reviewer.id == from => {
       is_void = @void_scores.has(VoidScore { reviewer: from, score })
-      if is_void and agent != @call.agent { fail ScoreRefusal.made_void }
+      if is_void and agent is none { fail ScoreRefusal.made_void }
       @stage = :scored(reviewer, score)
     }
     :scored(reviewer, given) if reviewer.id == from => {

@@ -73,7 +73,7 @@ test "a void score can't be sent again, and its call goes to someone else if it 
 
   case.assign([hana], loads)
   expect case.take_score("hana", 80) fails :made_void
-  expect case.take_score("hana", 80, agent: "amr") fails :made_void
+  expect case.take_score("hana", 80, agent: "amr") fails :other_agent
 
   var changed_mind = copy case
   changed_mind.take_score("hana", 75)

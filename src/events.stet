@@ -27,7 +27,7 @@ pub data ReviewReport {
   call: CallId,
   reviewer: Name,
   score: Score,
-  agent: Name? = none,  // This tells a new review from a repeat of one that was made void.
+  agent: Name? = none,  // Whose work was scored, since a correction may change the call's agent.
 }
 
 // Other fields are skipped, so that the phone system can send its records as they are.
