@@ -17,6 +17,7 @@ const closing = at("2027-02-09T00:00:00+02:00")
 // A call's recording is its id, and takes `delay` to come.
 shared type FakeArchive {
   gone: Map<Text, Int> = Map(),
+  stuck: List<Text> = [],  // These never come.
   asked: List<Text> = [],
   delay: Duration = 0s,
 }
@@ -29,7 +30,7 @@ FakeArchive is Peers {
       ["GET", "recordings", id] => {
         @asked.push(id)
         if @gone.get(id) is some(status) { return FakeResponse { status, body: "" } }
-        FakeResponse { body: id, delay_ms: @delay.ms() }
+        FakeResponse { body: id, delay_ms: if @stuck.has(id) { 24h.ms() } else { @delay.ms() } }
       }
       else => FakeResponse { status: 404 }
     }
@@ -210,6 +211,22 @@ test "a running worker keeps trying until the archive is back" with scenarios {
     set_peer("archive", :ok)
     wait(70s)
     expect sampled() == "c3 in_review"
+  })
+}
+
+test "recordings that never come don't keep the others from being fetched" with scenarios {
+  Peers.stuck = ["c1", "c2", "c3", "c4", "c5"]
+  with_desk(() => {
+    write_file(
+      "desk/config.json",
+      `{"seed":"nile","retention_days":30,"calls_per_type":6,"fetches":1}`,
+    )
+    deliver("1", reports_of(["c1", "c2", "c3", "c4", "c5", "c6"]))
+    _ = start_command("run desk")
+
+    // Each of the five is given ten minutes.
+    wait(55m)
+    expect queue("hana") == "sample c6"
   })
 }
 
