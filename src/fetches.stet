@@ -34,7 +34,9 @@ fn FetchBoard.want(edit self, purpose: Purpose, ids: [CallId], retry_by: Monoton
   still_wanted = Set.of(ids)
   lane.retries.retain((id, _) => still_wanted.has(id))
   lane.waiting = Deque()
-  for id in ids {
+
+  // Those that have failed least go first, or a few that always hang would take every turn.
+  for id in ids.sorted_by(id => lane.retries.get(id)?.failures else 0) {
     is_resting = lane.retries.get(id) is some(retry) and retry.due > retry_by
     if not is_resting and not lane.started.has(id) { lane.waiting.push_back(id) }
   }
