@@ -101,16 +101,33 @@ test "an earlier leg in a closed week still adds its people to a call that's ope
   expect sample.known.call("c1") == Call { ..last_leg, others: ["hana"] }
 }
 
-// NOTES.md has this as an open question.
-test "a replacement that has expired can be used only if it was fetched before it was displaced" {
-  hurried = Config { ..terms, calls_per_type: 1, retention_days: 5, review_days: 1 }
-  winner = Call { ..call("c3"), ended: tuesday }
-  is_late = each(false, true)
-  var sample = sample_of(["c5"], hurried)
-  if not is_late { _ = sample.add_call(winner, tuesday) }
-  sample.fetch_all(call("c5").ended + 96h)
-  _ = sample.add_call(winner, call("c5").ended + 97h)
+data Arrival { at: Moment, report: Call }
 
-  sample.mark_unavailable("c3")
-  expect sample.picked(winner.ended + 96h) == if is_late { "c5" } else { "" }
+// Plays the worker hour by hour until the week is final, with an archive that answers at once and
+// lacks the `lost` calls. Returns the calls that are then picked.
+fn final_sample(chosen: Config, arrivals: [Arrival], lost: [CallId]) -> List<CallId> {
+  var now = weeks.start_of(week), sample = Sample.new(chosen, now)
+  while now < chosen.expiry(weeks.end_of(week)) {
+    now += 1h
+    for arrival in arrivals {
+      if arrival.at == now { _ = sample.add_call(arrival.report, now) }
+    }
+
+    while sample.open_calls(now).first_where(open => lost.has(open.id)) is some(gone) {
+      sample.mark_unavailable(copy gone.id)
+    }
+
+    sample.fetch_all(now)
+  }
+
+  sample.selections(week, now).flat_map(pool => pool.drawn.picked.map(entry => entry.call))
+}
+
+test "a lost call is replaced by an older one, whenever it arrives" {
+  hurried = Config { ..terms, calls_per_type: 1, retention_days: 5, review_days: 1 }
+  arrivals = [
+    Arrival { at: call("c5").ended, report: call("c5") },
+    Arrival { at: each(tuesday + 72h, tuesday), report: Call { ..call("c3"), ended: tuesday } },
+  ]
+  expect final_sample(hurried, arrivals, lost: ["c3"]) == ["c5"]
 }
