@@ -1,4 +1,4 @@
-import ./helpers { at, call, hana, next_monday, terms, tuesday }
+import ./helpers { Few, Several, at, call, hana, next_monday, terms, tuesday }
 
 const week = weeks.week_of(tuesday)
 
@@ -130,4 +130,33 @@ test "a lost call is replaced by an older one, whenever it arrives" {
     Arrival { at: each(tuesday + 72h, tuesday), report: Call { ..call("c3"), ended: tuesday } },
   ]
   expect final_sample(hurried, arrivals, lost: ["c3"]) == ["c5"]
+}
+
+// A call ends in one of twelve parts of the week, and is reported up to two days later.
+data Timing { part: Several, days_late: Few, is_lost: Bool }
+type Timings = List<Timing> where it.size <= 9
+
+test "with any retention, calls that come half a day before they expire give the same sample" (
+  timings: Timings,
+) {
+  var sent = List<(Call, Few)>(), lost = List<CallId>()
+  for i, timing in timings {
+    ended = weeks.start_of(week) + 1h + 15h * timing.part
+    sent.push((Call { ..call("c{i + 1}"), ended }, timing.days_late))
+    if timing.is_lost { lost.push("c{i + 1}") }
+  }
+
+  line: List<CallId> = ["c8", "c3", "c5", "c7", "c1", "c6", "c2", "c9", "c4"]
+  available = line.filter(id => sent.any(((report, _)) => report.id == id) and not lost.has(id))
+  for retention_days in 1..=9 {
+    for review_days in [1, 7] {
+      chosen = Config { ..terms, calls_per_type: 1, retention_days, review_days }
+      arrivals = sent.map(((report, days_late)) => Arrival {
+        at: min(report.ended + 24h * days_late, chosen.expiry(report.ended) - 12h),
+        report,
+      })
+
+      expect final_sample(chosen, arrivals, lost) == available.first_items(1)
+    }
+  }
 }
