@@ -6,7 +6,7 @@
 - **Is a recording that nobody reviewed in time "unavailable"?** No. It stays in the sample as missed, and the evidence is thinner. Replacing it would let a reviewer choose the sample by ignoring calls, and would favor the languages that have reviewers.
 - **May the worker's copy of a recording outlive the archive's?** No. Expiry is taken to be a retention policy, so the copy is deleted then, or sooner once it has been scored.
 - **How late may a call arrive?** Until the last recording of its week has expired. The week's scores are then final, and later news of it is refused. An endless stream needs some such end. A call that arrives after its own recording has expired counts in the mix, but is unavailable, so the sample is the same in any order only for calls that arrive before they expire.
-- **Should the next calls in line be fetched ahead, in case they're needed?** They aren't, so the order of arrival can still matter in one case. If a drawn call proves unavailable only after the next in line has expired, that one is passed over, unless it was fetched earlier because the drawn call arrived late. It takes a `retention_days` of 7 or less, or an archive that keeps failing until recordings expire.
+- **Should the next calls in line be fetched ahead, in case they're needed?** They aren't, so the order of arrival can still matter when a place comes free after the next in line has expired. That one is passed over, unless it was fetched before it was displaced. It takes an archive that keeps failing until recordings expire, a correction that moves a drawn call to another pool that late, or a call that arrives in its recording's last hours.
 - **Can a call's last leg be reported after an earlier leg's week is final?** It's assumed not to be. A report is kept only while its call's week is open. So in that case, the people whom only the earlier leg named aren't known to have taken part.
 - **Is the same score from the same reviewer, after theirs was made void, a new review or a repeat?** It's a repeat, and is refused, unless its line names the call's present `agent`. Otherwise a resent line, or a crash, would give one agent's score to another. The call goes to someone else if anyone may review it, so this only comes up for a sole reviewer.
 
@@ -23,7 +23,7 @@
 - A score is void, and the call is reviewed again, if a later report changes its agent, or shows that its reviewer took part or doesn't speak its language.
 - Ids and languages are 1 to 128 of `A-Z a-z 0-9 . _ - @`, beginning with a letter or a digit. Case is ignored for people and languages, but not for call ids or call types. Languages have to match whole, so `ar` isn't `ar-eg`.
 - A call belongs to the week in which it ended. One that ends more than a day from now is refused.
-- No recording is asked for within an hour of its call. The sample is fetched from six hours after its week ends, and a complaint's call without waiting for that. Those whose fetches have failed least go first, and among them, those that expire first.
+- No recording is asked for within an hour of its call. The sample is fetched from six hours after its week ends, or if it's sooner, from a day before the week's recordings begin to expire. A complaint's call doesn't wait for either. Those whose fetches have failed least go first, and among them, those that expire first.
 - A late call can displace a sampled one. That review then leaves its queue and doesn't count, unless the call returns to the sample.
 - A call goes to the eligible reviewer with the fewest waiting, counting the sample and complaints apart. Someone whose score for it is void comes last. If its reviewer leaves the list, it goes to another.
 - The first score for a review stands. One that comes after the recording has expired is accepted until the week is final.

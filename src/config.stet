@@ -23,6 +23,9 @@ const archive_lag = 1h
 // A week's last calls need time to arrive, or they'd often displace ones that are being reviewed.
 const settling_time = 6h
 
+// A lost call has to be found out while the older calls that could replace it can still be had.
+const replacement_time = 24h
+
 fn Config.retention(self) -> Duration { 24h * @retention_days }
 
 pub fn Config.expiry(self, ended: Moment) -> Moment { ended + @retention() }
@@ -32,10 +35,12 @@ pub fn Config.has_expired(self, call: Call, now: Moment) -> Bool { now >= @expir
 pub fn is_archived(call: Call, now: Moment) -> Bool { now >= call.ended + archive_lag }
 
 // Until its week is over, a call's place in the sample is provisional. So it waits for that, unless
-// waiting would leave too little time to review it.
+// waiting would leave too little time to review it, or to replace it.
 pub fn Config.is_sample_due(self, call: Call, now: Moment) -> Bool {
-  is_settled = now >= weeks.end_of(weeks.week_of(call.ended)) + settling_time
+  week = weeks.week_of(call.ended)
+  is_settled = now >= weeks.end_of(week) + settling_time
   is_urgent = now >= @expiry(call.ended) - 24h * @review_days
+    or now >= @expiry(weeks.start_of(week)) - replacement_time
   is_archived(call, now) and (is_settled or is_urgent)
 }
 

@@ -26,6 +26,12 @@ test "calls wait for their week to settle, unless they'd expire too soon" {
   expect hurried.open_calls(call("c1").ended + 48h) == [call("c1")]
 }
 
+test "every drawn call is due a day before its week's recordings begin to expire" {
+  sample = sample_of(["c1"], Config { ..terms, retention_days: 5, review_days: 1 })
+  expect sample.open_calls(at("2027-01-06T23:59:59+02:00")).is_empty()
+  expect sample.open_calls(at("2027-01-07T00:00:00+02:00")) == [call("c1")]
+}
+
 test "the archive is given an hour to receive a call, however urgent it is" {
   sample = sample_of(["c1"], Config { ..terms, retention_days: 1 })
   expect sample.open_calls(call("c1").ended + 59m).is_empty()
@@ -130,6 +136,22 @@ test "a lost call is replaced by an older one, whenever it arrives" {
     Arrival { at: each(tuesday + 72h, tuesday), report: Call { ..call("c3"), ended: tuesday } },
   ]
   expect final_sample(hurried, arrivals, lost: ["c3"]) == ["c5"]
+}
+
+// NOTES.md has this as an open question.
+test "a place that a correction frees can't go to a call that has expired by then" {
+  drawn = Call { ..call("c3"), ended: tuesday }
+  is_late = each(false, true)
+  arrivals = [
+    Arrival { at: tuesday, report: drawn },
+    Arrival { at: tuesday, report: call("c5") },
+    Arrival {
+      at: if is_late { terms.expiry(call("c5").ended) } else { tuesday },
+      report: Call { ..drawn, agent: "dina" },
+    },
+  ]
+  picked = final_sample(Config { ..terms, calls_per_type: 1 }, arrivals, lost: [])
+  expect picked.join(" ") == if is_late { "c3" } else { "c5 c3" }
 }
 
 // A call ends in one of twelve parts of the week, and is reported up to two days later.
