@@ -29,7 +29,10 @@ FakeArchive is Peers {
       ["GET", "health"] => FakeResponse {}
       ["GET", "recordings", id] => {
         @asked.push(id)
-        if @gone.get(id) is some(status) { return FakeResponse { status, body: "" } }
+        if @gone.get(id) is some(status) {
+          return FakeResponse { status, body: "", delay_ms: @delay.ms() }
+        }
+
         FakeResponse { body: id, delay_ms: if @stuck.has(id) { 24h.ms() } else { @delay.ms() } }
       }
       else => FakeResponse { status: 404 }
@@ -182,6 +185,23 @@ test "a recording that's lost when a complaint asks for it stays in the sample" 
     expect run_command(once).exit_code == 0
     expect sheet("reports/2027-01-03/complaints", [2, 4]) == "c3 unavailable"
     expect sampled() == "c3 in_review; c5 in_review"
+  })
+}
+
+test "a call that was asked for too soon, before its last leg was known, is asked for again"
+    with scenarios {
+  first_leg = call("c3")
+  Peers.gone["c3"] = 404
+  Peers.delay = each(0s, 30s)  // The answer comes before the last leg does, or after it.
+  with_desk(() => {
+    go_to(first_leg.ended + 1h)
+    deliver("1", [report_of(first_leg), complaint_about("c3")])
+    _ = start_command("run desk")
+    wait(10s)
+    _ = Peers.gone.swap_remove("c3")
+    deliver("2", [report_of(Call { ..first_leg, ended: first_leg.ended + 20s })])
+    wait(3m)
+    expect queue("hana") == "complaint c3"
   })
 }
 
