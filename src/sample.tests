@@ -109,8 +109,9 @@ test "an earlier leg in a closed week still adds its people to a call that's ope
 
 data Arrival { at: Moment, report: Call }
 
-// Plays the worker hour by hour until the week is final, with an archive that answers at once and
-// lacks the `lost` calls. Returns the calls that are then picked.
+// Plays the worker hour by hour until the week is final, and returns the calls that are then
+// picked. The archive answers at once. It gets each call an hour after its last leg, unless it's
+// `lost`.
 fn final_sample(chosen: Config, arrivals: [Arrival], lost: [CallId]) -> List<CallId> {
   var now = weeks.start_of(week), sample = Sample.new(chosen, now)
   while now < chosen.expiry(weeks.end_of(week)) {
@@ -119,7 +120,9 @@ fn final_sample(chosen: Config, arrivals: [Arrival], lost: [CallId]) -> List<Cal
       if arrival.at == now { _ = sample.add_call(arrival.report, now) }
     }
 
-    while sample.open_calls(now).first_where(open => lost.has(open.id)) is some(gone) {
+    absent = lost + arrivals.filter(leg => now < leg.report.ended + 1h).map(leg => leg.report.id)
+    sample.advance(now, [hana], Set())
+    while sample.open_calls(now).first_where(open => absent.has(open.id)) is some(gone) {
       sample.mark_unavailable(copy gone.id)
     }
 
@@ -154,18 +157,23 @@ test "a place that a correction frees can't go to a call that has expired by the
   expect picked.join(" ") == if is_late { "c3" } else { "c5 c3" }
 }
 
-// A call ends in one of twelve parts of the week, and is reported up to two days later.
-data Timing { part: Several, days_late: Few, is_lost: Bool }
+// A call ends in one of twelve parts of the week, and is reported up to two days later. An earlier
+// leg of it may have been reported at once.
+data Timing { part: Several, days_late: Few, is_lost: Bool, has_first_leg: Bool }
 type Timings = List<Timing> where it.size <= 9
 
 test "with any retention, calls that come half a day before they expire give the same sample" (
   timings: Timings,
 ) {
-  var sent = List<(Call, Few)>(), lost = List<CallId>()
+  var sent = List<(Call, Few)>(), first_legs = List<Arrival>(), lost = List<CallId>()
   for i, timing in timings {
-    ended = weeks.start_of(week) + 1h + 15h * timing.part
+    ended = weeks.start_of(week) + 2h + 15h * timing.part
     sent.push((Call { ..call("c{i + 1}"), ended }, timing.days_late))
     if timing.is_lost { lost.push("c{i + 1}") }
+    if timing.has_first_leg {
+      leg = Call { ..call("c{i + 1}"), ended: ended - 1h }
+      first_legs.push(Arrival { at: leg.ended, report: leg })
+    }
   }
 
   line: List<CallId> = ["c8", "c3", "c5", "c7", "c1", "c6", "c2", "c9", "c4"]
@@ -178,7 +186,7 @@ test "with any retention, calls that come half a day before they expire give the
         report,
       })
 
-      expect final_sample(chosen, arrivals, lost) == available.first_items(1)
+      expect final_sample(chosen, first_legs + arrivals, lost) == available.first_items(1)
     }
   }
 }
