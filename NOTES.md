@@ -23,7 +23,8 @@
 - A score is void, and the call is reviewed again, if a later report changes its agent, or shows that its reviewer took part or doesn't speak its language.
 - Ids and languages are 1 to 128 of `A-Z a-z 0-9 . _ - @`, beginning with a letter or a digit. Case is ignored for people and languages, but not for call ids or call types. Languages have to match whole, so `ar` isn't `ar-eg`.
 - A call belongs to the week in which it ended. One that ends more than a day from now is refused.
-- No recording is asked for within an hour of its call. The sample is fetched from six hours after its week ends, or if it's sooner, from a day before the week's recordings begin to expire. A complaint's call doesn't wait for either. Those whose fetches have failed least go first, and among them, those that expire first.
+- No recording is asked for within an hour of its call. One that was never found is asked for again if a later leg is reported.
+- The sample is fetched from six hours after its week ends, or if it's sooner, from a day before the week's recordings begin to expire. A complaint's call doesn't wait for either. Those whose fetches have failed least go first, and among them, those that expire first.
 - A late call can displace a sampled one. That review then leaves its queue and doesn't count, unless the call returns to the sample.
 - A call goes to the eligible reviewer with the fewest waiting, counting the sample and complaints apart. Someone whose score for it is void comes last. If its reviewer leaves the list, it goes to another.
 - The first score for a review stands. One that comes after the recording has expired is accepted until the week is final.

@@ -42,6 +42,17 @@ pub Case is Bytes
 pub fn Case.fetched(call: Call) -> Case { Case { call, stage: :fetched } }
 pub fn Case.unavailable(call: Call) -> Case { Case { call, stage: :unavailable } }
 
+// A recording that's gone no longer matters once it's scored.
+pub fn Case.give_up(edit self) {
+  if @stage is not :scored(_, _) { @stage = :unavailable }
+}
+
+// The archive may have lacked the recording only because the call was still going on. A void score
+// shows that it had it once.
+pub fn Case.may_have_asked_too_soon(self, corrected: Call) -> Bool {
+  @stage is :unavailable and corrected.ended > @call.ended and @void_scores.is_empty()
+}
+
 // Says that whoever has this case waiting is still listed, and with the call's language.
 pub spec fn Case.fits(self, roster: [Reviewer]) -> Bool {
   if @stage is :assigned(reviewer) {

@@ -33,8 +33,8 @@ pub fn Complaints.take_score(
   @reviews.take_score(id, from, score, agent)
 }
 
-pub fn Complaints.mark_unavailable(edit self, id: CallId, known: Register) {
-  if known.calls.get(id) is some(call) { @reviews.mark_unavailable(call) }
+pub fn Complaints.mark_unavailable(edit self, id: CallId, asked: Moment, known: Register) {
+  if known.calls.get(id) is some(call) { @reviews.mark_unavailable(call, asked) }
 }
 
 // Returns the calls with complaints, the oldest first.

@@ -75,15 +75,15 @@ pub fn Desk.apply(edit self, event: Event, now: Moment) -> Call? {
   none
 }
 
-pub fn Desk.mark_unavailable(edit self, purpose: Purpose, id: CallId) {
+pub fn Desk.mark_unavailable(edit self, purpose: Purpose, id: CallId, asked: Moment) {
   claim if purpose is :complaint { identical(@sample, old @sample) }
   claim every other: CallId {
     other == id or @sample.reviews.cases.get(other) == (old @sample.reviews).cases.get(other)
   }
 
   match purpose {
-    :sample => @sample.mark_unavailable(id)
-    :complaint => @complaints.mark_unavailable(id, @sample.known)
+    :sample => @sample.mark_unavailable(id, asked)
+    :complaint => @complaints.mark_unavailable(id, asked, @sample.known)
   }
 }
 

@@ -15,8 +15,9 @@ const roster: List<Reviewer> = [
 
 // Plays the archive, which lacks the `lost` calls, and the reviewers, until all their work is done.
 fn Desk.work_through(edit self, purpose: Purpose, lost: [CallId]) {
+  @advance(purpose, now, roster, Set())
   while @open_calls(purpose, now).first_where(open => lost.has(open.id)) is some(gone) {
-    @mark_unavailable(purpose, copy gone.id)
+    @mark_unavailable(purpose, copy gone.id, now)
   }
 
   open = @open_calls(purpose, now)

@@ -5,7 +5,7 @@ import ./calls { CallId }
 import ./events { Purpose }
 
 // `failed` says nothing about the recording, so it's tried again.
-pub type Outcome = saved | gone | failed
+pub type Outcome = saved | gone(asked: Moment) | failed
 pub data Finished { purpose: Purpose, id: CallId, outcome: Outcome }
 
 const wanted = tasks.Notify.new()

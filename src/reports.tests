@@ -17,7 +17,7 @@ fn busy_desk() -> Desk {
 
   _ = state.apply(complaint_about("c1"), tuesday)
   _ = state.apply(complaint_about("c99"), tuesday)
-  state.mark_unavailable(:sample, "c3")
+  state.mark_unavailable(:sample, "c3", next_monday)
   for purpose in Purpose.all {
     on_disk = Set.of(state.open_calls(purpose, next_monday).map(open => open.id))
     state.advance(purpose, next_monday, [hana, omar], on_disk)

@@ -62,8 +62,8 @@ pub fn Sample.take_score(
   @reviews.take_score(id, from, score, agent)
 }
 
-pub fn Sample.mark_unavailable(edit self, id: CallId) {
-  if @known.calls.get(id) is some(call) { @reviews.mark_unavailable(call) }
+pub fn Sample.mark_unavailable(edit self, id: CallId, asked: Moment) {
+  if @known.calls.get(id) is some(call) { @reviews.mark_unavailable(call, asked) }
 }
 
 pub fn Sample.status(self, id: CallId, now: Moment) -> Status {

@@ -41,7 +41,7 @@ test "the archive is given an hour to receive a call, however urgent it is" {
 test "an unavailable call is replaced by the next in line" {
   var sample = sample_of(["c1", "c2", "c3", "c4", "c5"])
   expect sample.picked(next_monday) == "c3 c5"
-  sample.mark_unavailable("c3")
+  sample.mark_unavailable("c3", next_monday)
   expect sample.picked(next_monday) == "c5 c1"
 }
 
@@ -67,7 +67,7 @@ test "a review stops counting when a late call displaces it, and counts again if
   expect sample.evidence(sample.selections(week, next_monday)[0])
     == Evidence { call_type: "billing", calls: 3, scores: [30] }
 
-  sample.mark_unavailable("c8")
+  sample.mark_unavailable("c8", next_monday)
   expect sample.evidence(sample.selections(week, next_monday)[0]).scores == [30, 50]
 }
 
@@ -123,7 +123,7 @@ fn final_sample(chosen: Config, arrivals: [Arrival], lost: [CallId]) -> List<Cal
     absent = lost + arrivals.filter(leg => now < leg.report.ended + 1h).map(leg => leg.report.id)
     sample.advance(now, [hana], Set())
     while sample.open_calls(now).first_where(open => absent.has(open.id)) is some(gone) {
-      sample.mark_unavailable(copy gone.id)
+      sample.mark_unavailable(copy gone.id, now)
     }
 
     sample.fetch_all(now)

@@ -2,6 +2,7 @@
 import bytes { Bytes }
 import ./calls { Call, CallId, StaffId }
 import ./cases { Case, Load, Reviewer, Score, ScoreRefusal }
+import ./config
 import ./register { Register }
 
 // A case is kept when a late call pushes it out of the sample, since it may come back.
@@ -65,12 +66,15 @@ pub fn Track.take_score(
   case.take_score(from, score, agent)
 }
 
-// Notes that the archive doesn't have the recording, which no longer matters once it's scored.
-pub fn Track.mark_unavailable(edit self, call: Call) {
-  if @score(call.id) is none { @cases[call.id] = Case.unavailable(call) }
+// Notes that the archive didn't have the recording when it was `asked`. That means nothing if a
+// later leg has since shown that it was too soon.
+pub fn Track.mark_unavailable(edit self, call: Call, asked: Moment) {
+  if not config.is_archived(call, asked) { return }
+  @cases.get_or_insert_by(call.id, () => Case.unavailable(call)).give_up()
 }
 
-// Drops the cases of forgotten calls, and brings the rest up to date.
+// Drops the cases of forgotten calls, and of those that have to be asked for again. Brings the rest
+// up to date.
 pub fn Track.refresh(edit self, known: Register, roster: [Reviewer]) {
   claim @is_current(known, roster)
   claim @has_no_new_score(old self) and @has_no_new_loss(old self)
@@ -80,7 +84,10 @@ pub fn Track.refresh(edit self, known: Register, roster: [Reviewer]) {
     if known.calls.get(id) == case.call { @score(id) == (old self).score(id) }
   }
 
-  @cases.retain((id, _) => known.calls.has(id))
+  @cases.retain((id, case) => {
+    known.calls.get(id) is some(call) and not case.may_have_asked_too_soon(call)
+  })
+
   ids = @cases.keys()
   for at, id in ids {
     invariant every other, case in @cases {

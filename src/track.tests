@@ -1,4 +1,4 @@
-import ./helpers { call, hana, omar }
+import ./helpers { call, hana, next_monday, omar }
 
 fn track_with(open: [Call]) -> Track {
   var track = Track.new()
@@ -26,10 +26,21 @@ test "a call that expires is missed if it was fetched, and unavailable if it nev
 test "losing a recording doesn't lose its score" {
   var track = track_with([call("c1"), call("c2")])
   track.take_score("c1", "hana", 70)
-  track.mark_unavailable(call("c1"))
-  track.mark_unavailable(call("c2"))
+  track.mark_unavailable(call("c1"), next_monday)
+  track.mark_unavailable(call("c2"), next_monday)
   expect track.score("c1") == 70 and track.status("c2", false) == :unavailable
   expect track.take_score(each("c2", "c9"), "omar", 70) fails :not_assigned
+}
+
+test "a void score is remembered through a lost recording and another leg" {
+  var track = track_with([call("c1")]), known = Register.new("nile")
+  track.take_score("c1", "hana", 70)
+  _ = known.add(Call { ..call("c1"), agent: "dina" })
+  track.refresh(known, [hana])
+  track.mark_unavailable(known.call("c1"), next_monday)
+  _ = known.add(Call { ..call("c1"), agent: "dina", ended: call("c1").ended + 5m })
+  track.refresh(known, [hana])
+  expect track.cases["c1"].void_scores.size == 1
 }
 
 test "a refresh drops forgotten calls, and frees the work of someone who has left" {

@@ -48,14 +48,15 @@ pub fn run(top: Path, terms: Config, source: Archive, once: Bool) -> Bool {
 
 fn fetch(source: Archive, places: Folders, purpose: Purpose, id: CallId) -> Outcome {
   // A failure is never taken to mean that the recording is gone.
-  claim (result is :gone) == (Archive.fetch(id: id) returned false)
+  claim (result is :gone(_)) == (Archive.fetch(id: id) returned false)
 
+  asked = Clock.now()
   was_found = source.fetch(id, places.recording(purpose, id)) catch e {
     if not tasks.is_canceled() { Log.line("{id}: couldn't fetch the recording for now: {e}") }
     return :failed
   }
 
-  if was_found { :saved } else { :gone }
+  if was_found { :saved } else { :gone(asked) }
 }
 
 fn Worker.watch(edit self, once: Bool) {
@@ -112,9 +113,9 @@ fn Worker.read_inbox(edit self) -> List<Batch> {
 // Returns true if any fetch has ended.
 fn Worker.take_fetches(edit self) -> Bool {
   // A call is given up only for the purpose whose own fetch found that it's gone.
-  claim before Desk.mark_unavailable(_, purpose, id) {
+  claim before Desk.mark_unavailable(_, purpose, id, asked) {
     any Fetches.take_finished() returned ended {
-      ended.has(Finished { purpose, id, outcome: :gone })
+      ended.has(Finished { purpose, id, outcome: :gone(asked) })
     }
   }
 
@@ -122,7 +123,7 @@ fn Worker.take_fetches(edit self) -> Bool {
   for done in finished {
     match done.outcome {
       :saved => {}  // The round finds it on disk.
-      :gone => @desk.mark_unavailable(done.purpose, done.id)
+      :gone(asked) => @desk.mark_unavailable(done.purpose, done.id, asked)
       :failed => @has_failed_fetch = true
     }
   }
