@@ -20,13 +20,14 @@ shared type FakeArchive {
   stuck: List<Text> = [],  // These never come.
   asked: List<Text> = [],
   delay: Duration = 0s,
+  health: Int = 200,
 }
 
 FakeArchive is Peers {
   fn respond(edit self, request: PeerRequest) -> FakeResponse {
     expect request.header("authorization") == "Bearer open-sesame"
     match request.route {
-      ["GET", "health"] => FakeResponse {}
+      ["GET", "health"] => FakeResponse { status: @health }
       ["GET", "recordings", id] => {
         @asked.push(id)
         if @gone.get(id) is some(status) {
@@ -219,6 +220,19 @@ test "an archive that's down, refuses us or isn't there replaces nothing" with s
     deliver("1", reports_of(["c1", "c3", "c5"]))
     expect run_command(once).exit_code == 3
     expect sampled() == "c3 not_fetched; c5 not_fetched"
+  })
+}
+
+test "an archive that says it's unhealthy isn't believed about a missing recording" with scenarios {
+  Peers.health = 503
+  Peers.gone["c3"] = each(404, 410, 200)  // The last is an empty recording.
+  with_desk(() => {
+    deliver("1", reports_of(["c1", "c3", "c5"]))
+    expect run_command(once).exit_code == 3 and sampled() == "c3 not_fetched; c5 in_review"
+
+    Peers.health = 200
+    Peers.gone = Map()
+    expect run_command(once).exit_code == 0 and sampled() == "c3 in_review; c5 in_review"
   })
 }
 
