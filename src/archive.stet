@@ -24,6 +24,9 @@ pub fn Archive.from_env() -> Archive {
 // Saves a recording as `file`, whole or not at all. Returns false if the archive doesn't have it,
 // and fails if that isn't known.
 pub fn Archive.fetch(self, id: CallId, file: Path) -> Bool {
+  // No recording is given up unless the archive has passed its health check.
+  claim if succeeds and not result { web.Client.get(path: "/health") returned _ }
+
   tasks.limit_waits(longest_download, () => @api.download("/recordings/{id}", file)) catch e {
     if e.source is not :peer or e.code is not "404" | "410" { fail e }
 
