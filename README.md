@@ -66,7 +66,7 @@ cat desk/reports/*/scores.csv      # amr,82.50,enough,2,5,5,provisional
 
 `others` is every other member of staff who took part, by the ids that reviewers.json uses. A review's `purpose` is `sample` or `complaint`, as the queue says, and its score is a whole number from 0 to 100. It should also have the `agent` from the queue, and is then refused if a correction has given the call to someone else. Without that, it counts for whoever is the call's agent when it arrives.
 
-**The archive** is at ARCHIVE_URL, and is sent ARCHIVE_TOKEN as a bearer token if that's set. `GET /recordings/ID` returns a WAV file. A recording is unavailable if that's empty, or if the status is 404 or 410 while `GET /health` succeeds. Any other failure is tried again until the recording expires.
+**The archive** is at ARCHIVE_URL, and is sent ARCHIVE_TOKEN as a bearer token if that's set. `GET /recordings/ID` returns a WAV file. A recording is unavailable if that's empty or the status is 404 or 410, and `GET /health` then succeeds. Any other failure is tried again until the recording expires.
 
 ## How it's fair
 **The draw.** A call's ticket is the first 16 digits of `printf 'SEED:ID' | sha256sum`. For each agent, call type and week (Sunday to Saturday in Cairo), the lowest tickets are the sample. The next lowest replaces a call that's unavailable, or that expired before it could be fetched.
@@ -77,7 +77,7 @@ cat desk/reports/*/scores.csv      # amr,82.50,enough,2,5,5,provisional
 Proved, for every input. `stet prove --list-claims` lists the claims themselves.
 - **Reports.** A call has the details of its report that ended last, and everyone whom any of its accepted reports named. A report is refused only if it ends more than a day from now, or it and its call are both in closed weeks. This lasts while the call's week is open. Reading the JSON, and getting the calls back after a restart, are only tested.
 - **The draw.** Each call is in the pool of its week, agent and type, and in no other. A pool's sample is the front of its line, without the calls that are lost. So the same seed and reports give the same sample, in any order and with any repeats, if the same recordings are lost (NOTES.md says when they may not be). Working out a ticket and a Cairo week is only tested.
-- **Replacements.** A call is lost only if it expired with no review opened, or a fetch for the sample was reported as gone, which a failed fetch never is. Reading the archive's replies, passing a fetch's outcome between tasks, and fetching in time are only tested.
+- **Replacements.** A call is lost only if it expired with no review opened, or a fetch for the sample was reported as gone, which takes a health check that passed, and which a failed fetch never is. Reading the archive's replies, passing a fetch's outcome between tasks, and fetching in time are only tested.
 - **Complaints.** Taking in a complaint, and assigning, scoring or losing its review, leave the random sample and its reviews exactly as they were. No other change to the sample depends on the complaints, and nor does the list of its recordings to fetch. That complaints can't hold up those fetches is only tested.
 - **Reviewers.** Each row in a reviewer's queue is for a call that they took no part in, by all the accepted reports so far, and in a language that they're listed with. Only the assigned reviewer can score it, and no later score replaces theirs. Before a round shows any score, those that a report has ruled out are made void. A review that names an agent is never taken as another's, and a void score isn't taken again unless its line names the call's agent. That each call which is due reaches a queue, the rest of its row, and the sharing of work are only tested.
 - **Scores.** An agent's row in scores.csv is worked out from all their calls of that week, and from the random reviews of the picked calls alone. The score is the weighted mean above, to the nearest hundredth, and lies between the agent's worst and best types. It's thin if it has fewer than `min_reviews` reviews, or at most one of a type with several calls that is over 20% of the mix. It isn't thin with enough reviews and two of every type. The cases in between, writing the number, the row's other columns and the other sheets are only tested.

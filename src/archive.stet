@@ -27,11 +27,18 @@ pub fn Archive.fetch(self, id: CallId, file: Path) -> Bool {
   // No recording is given up unless the archive has passed its health check.
   claim if succeeds and not result { web.Client.get(path: "/health") returned _ }
 
+  if @download(id, file) { return true }
+
+  // A wrong address or a broken archive says so of everything, and believing it would use up every
+  // pool.
+  _ = @api.get("/health") catch cause { fail error.other("the health check failed: {cause}") }
+  false
+}
+
+// Returns false if the archive says that there's no such recording, or gives an empty one.
+fn Archive.download(self, id: CallId, file: Path) -> Bool {
   tasks.limit_waits(longest_download, () => @api.download("/recordings/{id}", file)) catch e {
     if e.source is not :peer or e.code is not "404" | "410" { fail e }
-
-    // A wrong address says 404 to everything, and believing it would use up every pool.
-    _ = @api.get("/health") catch cause { fail error.other("the health check failed: {cause}") }
     return false
   }
 
