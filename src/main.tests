@@ -371,6 +371,22 @@ test "whatever fails while a week closes, its last review is in the final score"
   })
 }
 
+test "whatever fails while a week closes, what it counted isn't also refused or left unmatched"
+    with scenarios {
+  set_time_limit(120s)
+  with_desk(() => {
+    expect run_command(once).exit_code == 0
+    go_to(closing)
+    deliver("1", reports_of(["c3"]) + [complaint_about("c3")])
+    _ = simulate(() => run_command(once))
+
+    go_to(closing + 1h)
+    expect run_command(once).exit_code == 0 and scores() == "amr  thin 0 1 final"
+    expect read_file("desk/rejected/2027-02-08.log") is none
+    expect sheet("reports/unmatched-complaints", [0]) == ""
+  })
+}
+
 test "whatever fails while a week closes, a score that was shown as final never changes"
     with scenarios {
   set_time_limit(120s)
