@@ -60,6 +60,11 @@ fn fetch(source: Archive, places: Folders, purpose: Purpose, id: CallId) -> Outc
 }
 
 fn Worker.watch(edit self, once: Bool) {
+  // No week closes while a file that has been read could be read again.
+  claim before Desk.close_expired_weeks(_, _) {
+    after Inbox.read(_) returned _ { Inbox.remove returned _ }
+  }
+
   started = Clock.monotonic()
   var next_round = started
   loop {
