@@ -130,7 +130,7 @@ pub spec fn Desk.is_current(self, roster: [Reviewer]) -> Bool {
     and @complaints.reviews.is_current(@sample.known, roster)
 }
 
-pub fn Desk.close_expired_weeks(edit self, now: Moment) { @sample.close_expired_weeks(now) }
+pub fn Desk.close_expired_weeks(edit self, now: Moment) -> Bool { @sample.close_expired_weeks(now) }
 
 pub fn Desk.forget(edit self, week: Week) {
   claim every roster: List<Reviewer> {

@@ -52,7 +52,7 @@ test "a week's sheets show the score, its working and the draw" {
 
   _ = state.apply(review_of(:sample, "c5", "omar", 91), next_monday)
   closing = at("2027-02-09T00:00:00+02:00")
-  state.close_expired_weeks(closing)
+  expect state.close_expired_weeks(closing)
   sheets = for_week(state, week, closing)
   expect rows_of(sheets, "scores.csv") == ["amr,85.50,enough,2,5,4,final"]
   expect rows_of(sheets, "mix.csv") == ["amr,billing,4,2,2,85.50", "amr,مبيعات,1,1,0,"]

@@ -223,8 +223,12 @@ pub fn Sample.evidence(self, selection: Selection) -> Evidence {
   }
 }
 
-pub fn Sample.close_expired_weeks(edit self, now: Moment) {
-  @open_from = max(@open_from, @config.open_from(now))
+// Returns false if there were none to close.
+pub fn Sample.close_expired_weeks(edit self, now: Moment) -> Bool {
+  open_from = @config.open_from(now)
+  if open_from <= @open_from { return false }
+  @open_from = open_from
+  true
 }
 
 pub fn Sample.is_closed(self, week: Week) -> Bool { weeks.end_of(week) <= @open_from }

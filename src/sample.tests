@@ -74,11 +74,11 @@ test "a review stops counting when a late call displaces it, and counts again if
 test "a week closes when its last recording expires, and stays closed" {
   var sample = sample_of(["c1"])
   closing = at("2027-02-09T00:00:00+02:00")
-  sample.close_expired_weeks(closing - 1ms)
+  _ = sample.close_expired_weeks(closing - 1ms)
   expect not sample.is_closed(week) and sample.add_call(call("c2"), closing - 1ms)
 
-  sample.close_expired_weeks(closing)
-  sample.close_expired_weeks(tuesday)
+  expect sample.close_expired_weeks(closing)
+  expect not sample.close_expired_weeks(tuesday)
   expect sample.is_closed(week)
   expect sample.add_call(call("c3"), tuesday) fails :week_closed
 }
@@ -101,7 +101,7 @@ test "an earlier leg in a closed week still adds its people to a call that's ope
   closing = at("2027-02-09T00:00:00+02:00")
   var sample = sample_of([])
   _ = sample.add_call(last_leg, next_monday)
-  sample.close_expired_weeks(closing)
+  expect sample.close_expired_weeks(closing)
 
   expect sample.is_closed(week) and sample.add_call(first_leg, closing)
   expect sample.known.call("c1") == Call { ..last_leg, others: ["hana"] }

@@ -73,11 +73,15 @@ fn Worker.watch(edit self, once: Bool) {
     has_new_roster = @roster.reload()
     has_fetched = @take_fetches()
     if not batches.is_empty() or has_new_roster or has_fetched or Clock.monotonic() >= next_round {
-      // A week closes only once everything that came in time has been read.
-      if not @inbox.has_unreadable() { @desk.close_expired_weeks(listed_at) }
-
       // With `once`, no retry ever falls due, so the run ends however broken the archive is.
-      @round(batches, retry_by: if once { started } else { Clock.monotonic() })
+      retry_by = if once { started } else { Clock.monotonic() }
+      @round(batches, retry_by)
+
+      // A week closes only once everything that came in time has been saved and has left the inbox.
+      if not @inbox.has_unreadable() and @desk.close_expired_weeks(listed_at) {
+        @round([], retry_by)
+      }
+
       next_round = Clock.monotonic() + quiet_interval
     }
 

@@ -17,7 +17,7 @@ pub fn sample_after(desk: Desk, step: Step, now: Moment) -> Sample? {
     :apply(event) => _ = next.apply(event, now) catch _ { none }
     :mark_unavailable(purpose, id) => next.mark_unavailable(purpose, id, now)
     :advance(purpose, roster, on_disk) => next.advance(purpose, now, roster, on_disk)
-    :close_expired_weeks => next.close_expired_weeks(now)
+    :close_expired_weeks => _ = next.close_expired_weeks(now)
     :forget(week) => if next.sample.is_closed(week) { next.forget(week) }
   }
 
