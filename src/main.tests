@@ -156,6 +156,20 @@ test "a week stays open while an inbox file can't be read" with scenarios {
   })
 }
 
+test "a review that comes just in time counts, whatever the worker is doing then" with scenarios {
+  head_start = 50ms * each(1..=10)
+  with_desk(() => {
+    deliver("1", reports_of(["c3"]))
+    expect run_command(once).exit_code == 0
+    go_to(closing - head_start - 1ms)
+    _ = start_command("run desk")
+    wait(head_start)
+    deliver("2", [review_of(:sample, "c3", "hana", 70)])
+    wait(5s)
+    expect scores() == "amr 70.00 thin 1 1 final"
+  })
+}
+
 test "a week from its calls to its score, with a lost recording and a complaint" with scenarios {
   Peers.gone["c3"] = each(404, 410, 200)  // The last is an empty recording.
   with_desk(() => {
