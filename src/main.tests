@@ -99,6 +99,29 @@ test "a week is published when it ends, and is final when its recordings have ex
   })
 }
 
+test "a complaint or a review that comes just after its week is final isn't swallowed"
+    with scenarios {
+  with_desk(() => {
+    deliver("1", reports_of(["c3"]) + [complaint_about("c3")])
+    expect run_command(once).exit_code == 0
+    go_to(closing)
+    worker = start_command("run desk")
+    wait(5s)
+    expect scores() == "amr  thin 0 1 final"
+    if each(false, true) {
+      worker.signal(:term)
+      expect worker.wait_for_exit(1s) == 143
+      _ = start_command("run desk")
+    }
+
+    write_file("desk/inbox/2.jsonl", `{"type":"complaint","call":"c3","reason":"overcharged"}`)
+    deliver("3", [review_of(:sample, "c3", "hana", 70), review_of(:complaint, "c3", "hana", 10)])
+    wait(5s)
+    expect sheet("reports/unmatched-complaints", [0, 2]) == "c3 overcharged"
+    expect read_file("desk/rejected/2027-02-08.log") is some(log) and log.lines().size == 2
+  })
+}
+
 test "a running worker takes in new files, keeps a second one out, and stops at a signal"
     with scenarios {
   with_desk(() => {
