@@ -19,6 +19,11 @@ pub Complaints is Bytes
 
 pub fn Complaints.new() -> Complaints { Complaints {} }
 
+pub spec fn Complaints.is_within(self, known: Register) -> Bool {
+  @reviews.is_within(known)
+    and every id, complaint in @filed { known.calls.has(id) or not complaint.is_matched }
+}
+
 pub fn Complaints.file(edit self, id: CallId, reason: Str, now: Moment) {
   @filed.get_or_insert(id, Complaint { received: now }).reasons.push_unique(reason)
 }

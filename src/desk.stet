@@ -10,6 +10,8 @@ import ./track { Track }
 import ./weeks { Week }
 
 pub type Desk { pub readonly sample: Sample, pub readonly complaints: Complaints }
+  // No complaint or review is left for a forgotten call, where a late event could land unseen.
+  claim @complaints.is_within(@sample.known)
   claim every method except [apply, forget] { identical(@sample.known, old @sample.known) }
   claim every method except [apply] { @sample.reviews.has_no_new_score(old @sample.reviews) }
   claim every method except [mark_unavailable] {

@@ -16,6 +16,8 @@ pub type Sample {
   pub readonly reviews: Track = Track.new(),
   pub readonly open_from: Moment,
 }
+  // Nothing is left of a forgotten call, where a late event could land unseen.
+  claim @reviews.is_within(@known)
 
 pub fn Sample.new(terms: Config, now: Moment) -> Sample {
   Sample { config: terms, known: Register.new(terms.seed), open_from: terms.open_from(now) }

@@ -19,6 +19,10 @@ pub spec fn Track.is_current(self, known: Register, roster: [Reviewer]) -> Bool 
   }
 }
 
+pub spec fn Track.is_within(self, known: Register) -> Bool {
+  every id, _ in @cases { known.calls.has(id) }
+}
+
 // Says that no score has appeared or changed since `earlier`.
 pub spec fn Track.has_no_new_score(self, earlier: Track) -> Bool {
   every id, _ in @cases { @score(id) is none or @score(id) == earlier.score(id) }
