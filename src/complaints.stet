@@ -70,16 +70,22 @@ pub fn Complaints.advance(
   on_disk: Set<CallId>,
 ) {
   claim @reviews.is_current(known, roster)
+  claim if (old self).is_within(known) { @is_within(known) }
 
   for id in @filed.keys() {
     if known.calls.has(id) { @filed[id].is_matched = true }
   }
 
   // A call ends before its complaint comes, so one that's waited this long has no recording left.
-  @filed.retain((id, complaint) => {
-    known.calls.has(id) or (not complaint.is_matched and now < terms.expiry(complaint.received))
-  })
+  @filed.retain((id, complaint) => known.calls.has(id) or now < terms.expiry(complaint.received))
 
   @reviews.refresh(known, roster)
   @reviews.assign(@open_calls(known, terms, now), on_disk, roster)
+}
+
+pub fn Complaints.drop_forgotten(edit self, known: Register) {
+  claim @is_within(known)
+
+  @filed.retain((id, complaint) => known.calls.has(id) or not complaint.is_matched)
+  @reviews.drop_forgotten(known)
 }

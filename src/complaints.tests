@@ -22,6 +22,7 @@ test "a complaint is dropped with its call, or when the call can no longer be of
   complaints.advance(known, terms, tuesday, [hana], Set())
 
   known.forget(known.weeks()[0])
+  complaints.drop_forgotten(known)
   complaints.advance(known, terms, terms.expiry(tuesday) - 1ms, [hana], Set())
   expect complaints.filed.keys() == ["c2"]
   complaints.advance(known, terms, terms.expiry(tuesday), [hana], Set())

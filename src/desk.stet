@@ -19,6 +19,7 @@ pub type Desk { pub readonly sample: Sample, pub readonly complaints: Complaints
   }
 
 pub fn Desk.new(take sample: Sample, take complaints: Complaints = Complaints.new()) -> Desk {
+  complaints.drop_forgotten(sample.known)
   Desk { sample, complaints }
 }
 
@@ -140,4 +141,5 @@ pub fn Desk.forget(edit self, week: Week) {
   }
 
   @sample.forget(week)  // allow(slow-guard): it runs once a week
+  @complaints.drop_forgotten(@sample.known)
 }

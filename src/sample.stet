@@ -29,6 +29,7 @@ pub fn Sample.restore(
   take reviews: Track,
   open_from: Moment,
 ) -> Sample {
+  reviews.drop_forgotten(known)  // A week's calls leave the disk before its reviews do.
   Sample { config: terms, known, reviews, open_from }
 }
 
@@ -147,6 +148,7 @@ pub fn Sample.open_calls(self, now: Moment) -> List<Call> {
 
 pub fn Sample.advance(edit self, now: Moment, roster: [Reviewer], on_disk: Set<CallId>) {
   claim @reviews.is_current(@known, roster)
+  claim @reviews.has_no_new_score(old @reviews) and @reviews.has_no_new_loss(old @reviews)
 
   @reviews.refresh(@known, roster)
   @reviews.assign(@open_calls(now), on_disk, roster)
@@ -239,6 +241,7 @@ pub fn Sample.forget(edit self, week: Week) {
   require @is_closed(week)
 
   @known.forget(week)
+  @reviews.drop_forgotten(@known)
 }
 
 // The same seed and reports give the same sample, if the same recordings are lost.

@@ -77,10 +77,14 @@ pub fn Track.mark_unavailable(edit self, call: Call, asked: Moment) {
   @cases.get_or_insert_by(call.id, () => Case.unavailable(call)).give_up()
 }
 
+pub fn Track.drop_forgotten(edit self, known: Register) {
+  @cases.retain((id, _) => known.calls.has(id))
+}
+
 // Drops the cases of forgotten calls, and of those that have to be asked for again. Brings the rest
 // up to date.
 pub fn Track.refresh(edit self, known: Register, roster: [Reviewer]) {
-  claim @is_current(known, roster)
+  claim @is_current(known, roster) and @is_within(known)
   claim @has_no_new_score(old self) and @has_no_new_loss(old self)
 
   // A score is lost only if its call has been corrected or forgotten.
@@ -118,6 +122,10 @@ pub fn Track.assign(edit self, open: [Call], on_disk: Set<CallId>, roster: [Revi
   claim @has_no_new_loss(old self)
   claim every known: Register {
     if (old self).is_current(known, roster) and known.has_all(open) { @is_current(known, roster) }
+  }
+
+  claim every known: Register {
+    if (old self).is_within(known) and known.has_all(open) { @is_within(known) }
   }
 
   var loads = @loads(open)
