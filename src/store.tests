@@ -47,6 +47,13 @@ test "damage is reported, and never taken for an empty desk" {
   expect reopened() fails Unusable.damaged(_)
 }
 
+test "the calls aren't deleted if the index and the reviews are both missing" {
+  _ = save([call("c1")])
+  for name in ["saved/index", "saved/reviews"] { _ = Fs.files.swap_remove(name) }
+  expect reopened() fails Unusable.damaged(_)
+  expect Fs.files.has(log)
+}
+
 test "a log that's cut short while the store is open isn't added to" {
   _ = save([call("c1")])
   var (store, state) = open("saved", terms, tuesday)
