@@ -54,6 +54,25 @@ test "the calls aren't deleted if the index and the reviews are both missing" {
   expect Fs.files.has(log)
 }
 
+test "whichever files are lost or cut short, the desk is refused and the rest are left alone" {
+  _ = save([call("c1"), Call { ..call("c2"), ended: next_monday }])
+  whole = copy Fs.files
+  for name in ["saved/index", "saved/reviews", log, "saved/calls/2027-01-10.jsonl"] {
+    match each(0..4) {
+      0 => {}
+      1 => _ = Fs.files.swap_remove(name)
+      2 => Fs.files[name].clear()
+      else => _ = Fs.files[name].pop()
+    }
+  }
+
+  // With nothing left, it's a new desk.
+  left = copy Fs.files
+  if left == whole or left.is_empty() { return }
+  expect reopened() fails
+  expect Fs.files == left
+}
+
 test "a log that's cut short while the store is open isn't added to" {
   _ = save([call("c1")])
   var (store, state) = open("saved", terms, tuesday)
