@@ -31,4 +31,4 @@
 - A week's scores and draw aren't published until it's over.
 - All complaints about a call share one review. A complaint whose call never comes, or whose week is already final, is listed as unmatched for `retention_days`.
 - No week becomes final while a file in the inbox can't be read.
-- A desk refuses to start if `seed` or `calls_per_type` has changed, or its saved files are damaged. A mistake in reviewers.json while it runs leaves the last good list in force.
+- A desk refuses to start if `seed` or `calls_per_type` has changed, or a saved file is missing, cut short or can't be understood. A mistake in reviewers.json while it runs leaves the last good list in force.

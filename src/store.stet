@@ -53,7 +53,10 @@ pub fn open(folder: Path, terms: Config, now: Moment) -> (Store, Desk) {
   io.make_folders("{folder}/calls")
   index = read_part<Index>(folder, "index")
   reviews = read_part<Reviews>(folder, "reviews")
-  if index is none and reviews is not none { fail Unusable.damaged("index") }
+
+  // The index is saved first, so only a desk that has nothing else can be without one.
+  has_others = reviews is not none or not io.list_names("{folder}/calls").is_empty()
+  if index is none and has_others { fail Unusable.damaged("index") }
 
   var store = Store { folder, index: index else Index {} }
   state = if reviews is some(saved) {
