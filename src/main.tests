@@ -354,6 +354,22 @@ test "a review of one agent isn't given to another, when a correction overtakes 
   })
 }
 
+test "a call that's being fetched again isn't listed as one that nobody may review" with scenarios {
+  with_desk(() => {
+    deliver("1", reports_of(["c3"]))
+    expect run_command(once).exit_code == 0
+    deliver("2", [review_of(:sample, "c3", "hana", 70)])
+    expect run_command(once).exit_code == 0
+
+    set_peer("archive", :status(503))
+    deliver("3", [report_of(Call { ..call("c3"), agent: "dina" })])
+    expect run_command(once).exit_code == 3 and queue("_unassigned") == ""
+
+    set_peer("archive", :ok)
+    expect run_command(once).exit_code == 0 and queue("omar") == "sample c3"
+  })
+}
+
 test "a recording is fetched again if it's deleted, and is deleted when it expires" with scenarios {
   with_desk(() => {
     deliver("1", reports_of(["c3"]))
