@@ -37,6 +37,7 @@ pub fn queues(state: Desk, roster: [Reviewer], now: Moment) -> List<Sheet> {
   proved require state.is_current(roster)
 
   // Nobody's queue has a call that they took part in, or one in a language that they don't speak.
+  // A call is listed as unassigned only if that rules out everyone.
   claim before sheet(owner, _, theirs) {
     every row in theirs { may_be_shown(row, owner, state, roster) }
   }
@@ -82,13 +83,16 @@ pub fn queues(state: Desk, roster: [Reviewer], now: Moment) -> List<Sheet> {
 }
 
 spec fn may_be_shown(row: Row, owner: Str, state: Desk, roster: [Reviewer]) -> Bool {
-  owner == unassigned or any id, call in state.sample.known.calls {
-    row.get(1) == id and any listed in roster {
-      listed.id == owner
-        and not calls.took_part(listed.id, call)
-        and listed.languages.has(call.language)
-    }
-  }
+  any id, call in state.sample.known.calls { row.get(1) == id and belongs_to(call, owner, roster) }
+}
+
+spec fn belongs_to(call: Call, owner: Str, roster: [Reviewer]) -> Bool {
+  (any listed in roster { listed.id == owner and qualifies(listed, call) })
+    or (owner == unassigned and every listed in roster { not qualifies(listed, call) })
+}
+
+spec fn qualifies(person: Reviewer, call: Call) -> Bool {
+  not calls.took_part(person.id, call) and person.languages.has(call.language)
 }
 
 // A random review doesn't mention any complaint about its call, which could color the score.
