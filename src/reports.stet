@@ -65,6 +65,8 @@ pub fn queues(state: Desk, roster: [Reviewer], now: Moment) -> List<Sheet> {
       owner: Text = if reviews.reviewer(call.id) is some(reviewer) {
         reviewer.id
       } else {
+        // If someone may review it, it's only waiting for its recording to be fetched again.
+        if roster.any(listed => listed.may_review(call)) { continue }
         unassigned
       }
 
