@@ -77,11 +77,11 @@ cat desk/reports/*/scores.csv      # amr,82.50,enough,2,5,5,provisional
 Proved, for every input. `stet prove --list-claims` lists the claims themselves.
 - **Reports.** A call has the details of its report that ended last, and everyone whom any of its accepted reports named. A report is refused only if it ends more than a day from now, or it and its call are both in closed weeks. This lasts while the call's week is open. Reading the JSON, and getting the calls back after a restart, are only tested.
 - **The draw.** Each call is in the pool of its week, agent and type, and in no other. A pool's sample is the front of its line, without the calls that are lost. So the same seed and reports give the same sample, in any order and with any repeats, if the same recordings are lost (NOTES.md says when they may not be). Working out a ticket and a Cairo week is only tested.
-- **Replacements.** A call is lost only if it expired with no review opened, or a fetch for the sample was reported as gone, which takes a health check that passed, and which a failed fetch never is. Reading the archive's replies, passing a fetch's outcome between tasks, and fetching in time are only tested.
+- **Replacements.** A call is lost only if it expired with no review opened, or a fetch for the sample was reported as gone. That takes a health check that passed, and a failed fetch never counts. Reading the archive's replies, passing a fetch's outcome between tasks, fetching in time, and asking again after a later leg are only tested.
 - **Complaints.** Taking in a complaint, and assigning, scoring or losing its review, leave the random sample and its reviews exactly as they were. No other change to the sample depends on the complaints, and nor does the list of its recordings to fetch. That complaints can't hold up those fetches is only tested.
-- **Reviewers.** Each row in a reviewer's queue is for a call that they took no part in, by all the accepted reports so far, and in a language that they're listed with. Only the assigned reviewer can score it, and no later score replaces theirs. Before a round shows any score, those that a report has ruled out are made void. A review that names an agent is never taken as another's, and a void score isn't taken again unless its line names the call's agent. That each call which is due reaches a queue, the rest of its row, and the sharing of work are only tested.
+- **Reviewers.** Each row in a reviewer's queue is for a call that they took no part in, by all the accepted reports so far, and in a language that they're listed with. A call is listed as unassigned only if that rules out everyone. Only the assigned reviewer can score it, and no later score replaces theirs. Before a round shows any score, those that a report has ruled out are made void. A review that names an agent is never taken as another's, and a void score isn't taken again unless its line names the call's agent. That each call which is due reaches a queue, the rest of its row, and the sharing of work are only tested.
 - **Scores.** An agent's row in scores.csv is worked out from all their calls of that week, and from the random reviews of the picked calls alone. The score is the weighted mean above, to the nearest hundredth, and lies between the agent's worst and best types. It's thin if it has fewer than `min_reviews` reviews, or at most one of a type with several calls that is over 20% of the mix. It isn't thin with enough reviews and two of every type. The cases in between, writing the number, the row's other columns and the other sheets are only tested.
-- **Saving.** A round removes no inbox file, and publishes no queue or week, until its save has succeeded. A week's calls are deleted only after its sheets are published. That a save survives a crash, and the final sheets that a restart finishes, are only tested.
+- **Saving.** A round removes no inbox file, and publishes no queue or week, until its save has succeeded. No week closes until a round has dealt with the inbox files that were read. A week's calls are deleted only after its sheets are published, and their reviews and complaints go with them. That a save survives a crash, and the final sheets that a restart finishes, are only tested.
 
 The proofs about sheets stop at their rows, before those are written as CSV files. Tests also check the whole draw against a plain model, the sheets against the raw reports, the timing, and the worker under simulated crashes, power cuts, disk errors and archive failures. test/run.py checks the built program against an independent calculation, with shuffled input and real kills. The form of each event and setting, and that a saved review's reviewer was eligible, are checked at run time as they're read.
 
